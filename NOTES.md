@@ -1,0 +1,20 @@
+# Notes
+
+## Open questions about the spec
+- **How much privacy?** The spec asks for calibrated noise but names no guarantee. We give
+  epsilon-differential privacy for all that one contributor does in the whole run, and the user
+  chooses epsilon.
+- **What happens to a contribution that would pass the cap?** The part that fits is counted, and the
+  rest is dropped. The cap is spent in the order of the calls, so heavy contributors count in early
+  periods and not in late ones.
+- **What is "the size of error to expect"?** We give the standard deviation of the noise. It leaves
+  out what the cap dropped, since that amount is itself private.
+
+## Rules that must always hold
+1. No contributor adds more than the cap across the whole run.
+2. Asking about the same range always gives exactly the same answer.
+3. Open periods are never revealed.
+4. Periods beyond the declared horizon are refused.
+5. Every published number has enough noise to hide whether one person took part.
+6. An answer is the capped total of just the periods that were asked for, plus noise of the size
+   that it states.
