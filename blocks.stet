@@ -1,0 +1,56 @@
+// The shape of the binary tree. Level 0 has a block for each period, level 1 has one for each pair,
+// and so on. A block starts at a multiple of its length, so those of one level never overlap.
+//
+//     level 2   [0           3]
+//     level 1   [0   1] [2   3] [4   5]
+//     level 0   [0] [1] [2] [3] [4] [5] [6]
+
+must only panic explicitly
+
+pub type Level = Int where 0 <= it <= 62
+
+// The 2^level periods just before `end`.
+pub data Block { end: Int, level: Level } where end >= 1
+
+pub fn Block.start(self) -> Int { @end - (1 << @level) }
+
+// Returns how many levels the tree has, which is the most blocks that one period can be in.
+pub fn level_count(periods: Int) -> Int {
+  require periods >= 1
+
+  periods.bit_width()
+}
+
+// Returns the level of the longest block that ends at `end`. A block of each lower level ends there
+// too.
+pub fn top_level_at(end: Int) -> Level {
+  require end >= 1
+  claim 1 << result <= end
+  claim end % (1 << result) == 0
+
+  end.trailing_zeros()
+}
+
+// Returns the longest block that ends at `end` and doesn't begin before `start`.
+pub fn last_block(start: Int, end: Int) -> Block {
+  require 0 <= start < end
+  claim result.end == end and start <= result.start() < end
+  claim result.level <= top_level_at(end)
+
+  Block { end, level: min(top_level_at(end), (end - start).bit_width() - 1) }
+}
+
+// Returns the fewest blocks that make up the periods from `start` up to but not including `end`,
+// latest first.
+pub fn cover(start: Int, end: Int) -> List<Block> {
+  require 0 <= start <= end
+
+  var blocks = List<Block>(), at = end
+  while at > start {
+    block = last_block(start, at)
+    blocks.push(block)
+    at = block.start()
+  }
+
+  blocks
+}
