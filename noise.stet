@@ -1,0 +1,80 @@
+// Whole-number noise from the discrete Laplace distribution, in which the chance of n is
+// proportional to exp(-|n| / scale).
+//
+// The sampler is from Canonne, Kamath and Steinke, "The Discrete Gaussian for Differential Privacy"
+// (2020). It uses only integers, since rounding a float leaves gaps in the distribution, and those
+// can give the true total away.
+
+must only panic explicitly
+
+// Each loop below gives up after this many rounds, so that a stuck source of bits can't hang its
+// caller. With fair bits, the chance of that is under 2^-500 for each draw.
+const max_rounds = 1000
+
+// There's room here for any cap, times any count of levels, times a million.
+pub type Term = i128 where 1 <= it <= 1 << 90
+
+pub data Scale { numerator: Term, denominator: Term }
+
+pub data NotRandom {}
+
+// `random_bits` can't fail. If it could, a caller would try again, and that would favor the short
+// draws, which are the ones with little noise.
+pub fn draw(scale: Scale, random_bits: fn() -> u64) -> i128 fails NotRandom {
+  for _ in 0..max_rounds {
+    // The chance of each `steps` is proportional to exp(-steps / numerator). Its remainder and its
+    // quotient by the numerator are independent, and are drawn separately.
+    remainder = below(scale.numerator, random_bits)
+    if not exp_chance(remainder, scale.numerator, random_bits) { continue }
+    steps = remainder + scale.numerator * count_successes(random_bits)
+
+    size = steps / scale.denominator
+    if (random_bits() & 1) == 0 { return size }
+
+    // Accepting -0 as well as 0 would make it twice as likely as it should be.
+    if size != 0 { return -size }
+  }
+
+  fail NotRandom {}
+}
+
+// Returns how many tries in a row succeed, when each has a chance of exp(-1).
+fn count_successes(random_bits: fn() -> u64) -> Int fails NotRandom {
+  claim if succeeds { 0 <= result < max_rounds }
+
+  for count in 0..max_rounds {
+    if not exp_chance(1, 1, random_bits) { return count }
+  }
+
+  fail NotRandom {}
+}
+
+// Returns true with a chance of exp(-x), where x is part / whole. Round k is reached and passed
+// with a chance of x^k / k!, so the chances of stopping in an odd round add up to the series for
+// exp(-x).
+fn exp_chance(part: i128, whole: Term, random_bits: fn() -> u64) -> Bool fails NotRandom {
+  require 0 <= part <= whole
+
+  for round in 1..=max_rounds {
+    if below(whole * round, random_bits) >= part { return round % 2 == 1 }
+  }
+
+  fail NotRandom {}
+}
+
+// Returns a number from 0 to limit - 1, each equally likely.
+fn below(limit: i128, random_bits: fn() -> u64) -> i128 fails NotRandom {
+  require 1 <= limit <= 1 << 100
+  claim if succeeds { 0 <= result < limit }
+
+  // Past the last multiple of `limit`, the low remainders would get one more chance than the rest.
+  span: i128 = 1 << 126
+  fair_span = span - span % limit
+  for _ in 0..max_rounds {
+    high = i128(random_bits() >> 2)
+    number = (high << 64) + random_bits()
+    if number < fair_span { return number % limit }
+  }
+
+  fail NotRandom {}
+}
