@@ -39,6 +39,13 @@ pub fn Ledger.total_before(self, end: Int) -> i128 {
   if end == 0 { 0 } else { @running[end - 1] }
 }
 
+// Returns the total of the periods from `start` up to but not including `end`.
+pub fn Ledger.total(self, start: Int, end: Int) -> i128 {
+  require 0 <= start <= end <= @closed()
+
+  @total_before(end).checked_sub(@total_before(start)) else panic("totals are never negative")
+}
+
 // Counts as much of `amount` as the contributor has left, and returns how much that was.
 pub fn Ledger.add(edit self, contributor: Str, period: Int, amount: Int) -> Int {
   require period >= @closed() and amount >= 0

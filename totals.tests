@@ -1,0 +1,92 @@
+import random
+
+const week = Plan { periods: 7, cap: 5, epsilon: 1 }
+
+fn Run.close_until(edit self, end: Int, edit rng: random.Rng) {
+  for period in @closed()..end { @close(period, () => rng.next()) }
+}
+
+test "with next to no noise, an answer is the capped total" {
+  var run = Run.new(Plan { ..week, epsilon: 1_000_000 }), rng = random.new(1)
+  expect run.add("ann", 0, 3) == 3
+  expect run.add("bo", 0) == 1
+  expect run.add("ann", 2, 3) == 2
+  expect run.add("cy", 6, 100) == 5
+  run.close_until(7, edit rng)
+  expect run.total(0, 1) == 4
+  expect run.total(1, 6) == 2
+  expect run.total(0, 7) == 11
+  expect run.total(3, 3) == 0
+}
+
+test "a period that's open isn't revealed" {
+  var run = Run.new(week), rng = random.new(1)
+  expect run.total(0, 1) fails :still_open
+  run.close_until(3, edit rng)
+  expect run.total(0, 3) succeeds
+  expect run.total(each(0, 3), 4) fails :still_open
+}
+
+test "periods outside the run are refused" {
+  var run = Run.new(week), rng = random.new(1)
+  run.close_until(each(0, 7), edit rng)
+  (period, refusal) = each(
+    (7, Refusal.beyond_horizon),
+    (Int.max_value(), Refusal.beyond_horizon),
+    (-1, Refusal.negative_period),
+    (Int.min_value(), Refusal.negative_period),
+  )
+
+  expect refusal_of(() => { _ = run.add("ann", period) }) == refusal
+  expect refusal_of(() => run.close(period, () => rng.next())) == refusal
+}
+
+fn refusal_of(call: fn() fails Refusal) -> Refusal? {
+  call() catch refusal { return refusal }
+  none
+}
+
+test "a range has to run forward, inside the run" {
+  var run = Run.new(week), rng = random.new(1)
+  run.close_until(7, edit rng)
+  expect run.total(0, each(8, Int.max_value())) fails :beyond_horizon
+  expect run.total(each(-1, Int.min_value()), 2) fails :negative_period
+  expect run.total(3, 2) fails :backward_range
+}
+
+test "periods close once, in order" {
+  var run = Run.new(week), rng = random.new(1)
+  expect run.close(1, () => rng.next()) fails :earlier_period_open
+  run.close(0, () => rng.next())
+  expect run.close(0, () => rng.next()) fails :already_closed
+  expect run.closed() == 1
+}
+
+test "a refused contribution spends none of the cap" {
+  var run = Run.new(week), rng = random.new(1)
+  run.close_until(1, edit rng)
+  expect run.add("ann", 0, 5) fails :already_closed
+  expect run.add("ann", 7, 5) fails :beyond_horizon
+  expect run.add("ann", 1, -5) fails :negative_amount
+  expect run.add("ann", 1, 9) == 5
+}
+
+test "a period stays open if its bits are stuck" {
+  var run = Run.new(week), rng = random.new(1)
+  expect run.close(0, () => 0) fails :not_random
+  expect run.total(0, 1) fails :still_open
+  expect run.close(0, () => rng.next()) succeeds
+}
+
+test "the most extreme plans work" {
+  plan = Plan {
+    periods: each(1, Int.max_value()),
+    cap: each(1, Int.max_value()),
+    epsilon: each(Epsilon.units(1), Epsilon.units(Int.max_value())),
+  }
+
+  var run = Run.new(plan), rng = random.new(1)
+  expect run.add("ann", plan.periods - 1, Int.max_value()) == plan.cap
+  run.close_until(min(plan.periods, 20), edit rng)
+  expect run.total(0, run.closed()) succeeds
+}

@@ -1,0 +1,36 @@
+// The noisy side of a run: the total of each closed block, with its noise already added. Answers
+// are made from these alone, and none of them ever changes.
+
+import ./blocks
+import ./ledger { add_totals }
+
+must only panic explicitly
+
+// Each closed period has a row, with the totals of the blocks that it completed, shortest first.
+pub type Tree { pub readonly rows: List<List<i128>> }
+  claim every period, row in @rows { row.size == blocks.top_level_at(period + 1) + 1 }
+
+pub fn Tree.new() -> Tree {
+  claim result.rows.is_empty()
+
+  Tree { rows: [] }
+}
+
+pub fn Tree.push(edit self, take row: List<i128>) {
+  require row.size == blocks.top_level_at(@rows.size + 1) + 1
+  claim @rows == old @rows + [old row]
+
+  @rows.push(row)
+}
+
+// Returns the noisy total of the periods from `start` up to but not including `end`.
+pub fn Tree.total(self, start: Int, end: Int) -> i128 {
+  require 0 <= start <= end <= @rows.size
+
+  var total: i128 = 0
+  for block in blocks.cover(start, end) {
+    total = add_totals(total, @rows[block.end - 1][block.level])
+  }
+
+  total
+}
