@@ -18,6 +18,13 @@ pub data Scale { numerator: Term, denominator: Term }
 
 pub data NotRandom {}
 
+// Returns the standard deviation of one draw. Floats are safe here, since this depends on no data.
+pub fn Scale.standard_deviation(self) -> F64 {
+  // The variance is 2r / (1 - r)^2, where r is exp(-1 / scale). Written with sinh, it stays
+  // accurate when r is close to 1.
+  0.5.sqrt() / (0.5 * F64(@denominator) / F64(@numerator)).sinh()
+}
+
 // `random_bits` can't fail. If it could, a caller would try again, and that would favor the short
 // draws, which are the ones with little noise.
 pub fn draw(scale: Scale, random_bits: fn() -> u64) -> i128 fails NotRandom {

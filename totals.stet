@@ -27,6 +27,13 @@ pub data Plan {
   epsilon: Epsilon,
 }
 
+pub data Estimate {
+  // The capped total plus noise, which can make it negative.
+  total: i128,
+  // The standard deviation of that noise. It doesn't cover what the cap dropped.
+  standard_error: F64,
+}
+
 pub type Refusal =
   | negative_period
   | beyond_horizon
@@ -103,13 +110,22 @@ pub fn Run.close(edit self, period: Int, random_bits: fn() -> u64) fails Refusal
 }
 
 // Returns the noisy total of the periods from `start` up to but not including `end`, which all have
-// to be closed. Noise can make it negative.
-pub fn Run.total(self, start: Int, end: Int) -> i128 fails Refusal {
+// to be closed.
+pub fn Run.estimate(self, start: Int, end: Int) -> Estimate fails Refusal {
   claim succeeds == (0 <= start <= end <= @closed())
 
   @plan.check_range(start, end)
   if end > @closed() { fail :still_open }
-  @tree.total(start, end)
+  Estimate { total: @tree.total(start, end), standard_error: @plan.standard_error(start, end) }
+}
+
+// Returns the standard error that a range's estimate will have. It depends on no data, so it can be
+// used to choose a plan.
+pub fn Plan.standard_error(self, start: Int, end: Int) -> F64 fails Refusal {
+  claim succeeds == (0 <= start <= end <= @periods)
+
+  @check_range(start, end)
+  F64(blocks.cover(start, end).size).sqrt() * @noise_scale().standard_deviation()
 }
 
 // Takes the noise for each block that ends with the earliest open period, shortest first.

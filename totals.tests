@@ -13,18 +13,18 @@ test "with next to no noise, an answer is the capped total" {
   expect run.add("ann", 2, 3) == 2
   expect run.add("cy", 6, 100) == 5
   run.close_until(7, edit rng)
-  expect run.total(0, 1) == 4
-  expect run.total(1, 6) == 2
-  expect run.total(0, 7) == 11
-  expect run.total(3, 3) == 0
+  expect run.estimate(0, 1).total == 4
+  expect run.estimate(1, 6).total == 2
+  expect run.estimate(0, 7).total == 11
+  expect run.estimate(3, 3).total == 0
 }
 
 test "a period that's open isn't revealed" {
   var run = Run.new(week), rng = random.new(1)
-  expect run.total(0, 1) fails :still_open
+  expect run.estimate(0, 1) fails :still_open
   run.close_until(3, edit rng)
-  expect run.total(0, 3) succeeds
-  expect run.total(each(0, 3), 4) fails :still_open
+  expect run.estimate(0, 3) succeeds
+  expect run.estimate(each(0, 3), 4) fails :still_open
 }
 
 test "periods outside the run are refused" {
@@ -49,9 +49,9 @@ fn refusal_of(call: fn() fails Refusal) -> Refusal? {
 test "a range has to run forward, inside the run" {
   var run = Run.new(week), rng = random.new(1)
   run.close_until(7, edit rng)
-  expect run.total(0, each(8, Int.max_value())) fails :beyond_horizon
-  expect run.total(each(-1, Int.min_value()), 2) fails :negative_period
-  expect run.total(3, 2) fails :backward_range
+  expect run.estimate(0, each(8, Int.max_value())) fails :beyond_horizon
+  expect run.estimate(each(-1, Int.min_value()), 2) fails :negative_period
+  expect run.estimate(3, 2) fails :backward_range
 }
 
 test "periods close once, in order" {
@@ -74,7 +74,7 @@ test "a refused contribution spends none of the cap" {
 test "a period stays open if its bits are stuck" {
   var run = Run.new(week), rng = random.new(1)
   expect run.close(0, () => 0) fails :not_random
-  expect run.total(0, 1) fails :still_open
+  expect run.estimate(0, 1) fails :still_open
   expect run.close(0, () => rng.next()) succeeds
 }
 
@@ -88,5 +88,13 @@ test "the most extreme plans work" {
   var run = Run.new(plan), rng = random.new(1)
   expect run.add("ann", plan.periods - 1, Int.max_value()) == plan.cap
   run.close_until(min(plan.periods, 20), edit rng)
-  expect run.total(0, run.closed()) succeeds
+  expect run.estimate(0, run.closed()).standard_error.is_finite()
+}
+
+test "the standard error is known before there's any data" {
+  // A week has 3 levels, so the scale is 15. Each block's variance is then about 2 * 15^2 - 1/6.
+  expect week.standard_error(0, 4).to_fixed(2) == "21.21"
+  expect week.standard_error(0, 7).to_fixed(2) == "36.74"
+  expect week.standard_error(2, 2) == 0.0
+  expect week.standard_error(0, 8) fails :beyond_horizon
 }

@@ -1,0 +1,63 @@
+// Measures the noise over many runs, as someone who only sees the answers could.
+
+import random
+import totals { Plan, Run }
+
+const run_count = 4000
+
+// Ann adds `amount` to the first period, which is the one that's in the most blocks.
+fn finished_run(plan: Plan, amount: Int, edit rng: random.Rng) -> Run {
+  var run = Run.new(plan)
+  _ = run.add("ann", 0, amount)
+  for period in 0..plan.periods { run.close(period, () => rng.next()) }
+  run
+}
+
+fn mean(values: [F64]) -> F64 { values.sum() / F64(values.size) }
+
+fn root_mean_square(values: [F64]) -> F64 { mean(values.map(value => value * value)).sqrt() }
+
+test "each range's error averages zero, and is of the size that's stated" {
+  // One block's noise is within three standard errors 98.5% of the time at the first epsilon. At
+  // the second it's 97.1%, since three standard errors fall just short of a whole number.
+  (epsilon, percent_near) = each((totals.Epsilon(0.5), 97), (totals.Epsilon(8), 96))
+  plan = Plan { periods: 7, cap: 2, epsilon }
+  var rng = random.new(1), runs = List<Run>()
+  for _ in 0..run_count { runs.push(finished_run(plan, 2, edit rng)) }
+  for end in 1..=7 {
+    for start in 0..end {
+      exact = if start == 0 { 2 } else { 0 }
+      errors = runs.map(run => F64(run.estimate(start, end).total - exact))
+      stated = runs[0].estimate(start, end).standard_error
+      expect mean(errors).abs() < 4.0 * stated / F64(run_count).sqrt()
+      expect 0.93 < root_mean_square(errors) / stated < 1.07
+      expect errors.count(error => error.abs() <= 3.0 * stated) > run_count * percent_near / 100
+    }
+  }
+}
+
+// If two blocks shared their noise, subtracting one from the other would cancel it.
+test "blocks that close together get separate noise" {
+  plan = Plan { periods: 4, cap: 1, epsilon: 1 }
+  var rng = random.new(2), runs = List<Run>()
+  for _ in 0..run_count { runs.push(finished_run(plan, 0, edit rng)) }
+  (a, b) = each((3, 2), (3, 0), (2, 0))
+  differences = runs.map(run => F64(run.estimate(a, 4).total - run.estimate(b, 4).total))
+  expect 0.93 < root_mean_square(differences) / (plan.standard_error(3, 4) * 2.0.sqrt()) < 1.07
+}
+
+// The best guess that Ann took part is that every block with her period in it reaches her amount.
+// That should be e^epsilon times as likely with her as without her. More would break the guarantee,
+// and less would mean needless noise.
+test "the best attack gains a factor of e^epsilon, however much a contributor sends" {
+  plan = Plan { periods: 4, cap: 2, epsilon: 1 }
+  var rng = random.new(3), guesses = [0, 0]
+  for world, amount in [0, 1000] {
+    for _ in 0..10 * run_count {
+      run = finished_run(plan, amount, edit rng)
+      if [1, 2, 4].all(end => run.estimate(0, end).total >= 2) { guesses[world] += 1 }
+    }
+  }
+
+  expect 0.9 < (F64(guesses[1]) / F64(guesses[0])).ln() < 1.1
+}
