@@ -1,6 +1,8 @@
 // The exact side of a run: how much of the cap each contributor has spent, and the true totals.
 // Nothing here is safe to publish.
 
+import bytes { Bytes }
+
 must only panic explicitly
 
 // The most that one contributor can add, over all periods together.
@@ -16,6 +18,8 @@ pub type Ledger {
   running: List<i128>,
 }
   claim every _, amount in @spent { 0 <= amount <= @cap }
+
+pub Ledger is Bytes
 
 pub fn Ledger.new(cap: Cap) -> Ledger {
   claim result.cap == cap and result.closed() == 0

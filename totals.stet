@@ -6,6 +6,8 @@
 
 pub module
 
+import bytes { Bytes }
+import crc
 import ./blocks { Block }
 import ./ledger { Ledger }
 import ./noise
@@ -43,6 +45,7 @@ pub type Refusal =
   | backward_range
   | negative_amount
   | not_random
+  | damaged
 
 Refusal is Shown {
   fn text(self) -> Text {
@@ -55,6 +58,7 @@ Refusal is Shown {
       :backward_range => "the range ends before it starts"
       :negative_amount => "a contribution can't be negative"
       :not_random => "the bits that were supplied aren't random"
+      :damaged => "the bytes aren't a saved run, or have been damaged"
     }
   }
 }
@@ -64,6 +68,8 @@ Refusal is Shown {
 pub unique type Run { pub readonly plan: Plan, ledger: Ledger, tree: Tree }
   claim @ledger.cap == @plan.cap
   claim @tree.rows.size == @ledger.closed() <= @plan.periods
+
+data SavedRun is Bytes { plan: Plan, ledger: Ledger, tree: Tree }
 
 pub fn Run.new(plan: Plan) -> Run {
   claim result.plan == plan and result.closed() == 0
@@ -126,6 +132,30 @@ pub fn Plan.standard_error(self, start: Int, end: Int) -> F64 fails Refusal {
 
   @check_range(start, end)
   F64(blocks.cover(start, end).size).sqrt() * @noise_scale().standard_deviation()
+}
+
+// Returns the whole state, for `Run.restore`. It has the contributors and the exact totals, so keep
+// it as private as the raw data. Store it after each close and before publishing from that period,
+// or a restart would close the period again with other noise.
+pub fn Run.save(self) -> List<u8> {
+  var saved = bytes.encode(SavedRun { plan: @plan, ledger: @ledger, tree: @tree })
+  saved.put_be32(crc.crc32(0, saved))
+  saved
+}
+
+// Carries on from the latest `save`. An earlier one would forget noise that has been published.
+pub fn Run.restore(saved: [u8]) -> Run fails Refusal {
+  // Without the checksum, a damaged number could change an answer, or give someone more of the cap.
+  checksum = saved.be32(saved.size - 4) else fail :damaged
+  body = saved[..saved.size - 4]
+  if crc.crc32(0, body) != checksum { fail :damaged }
+
+  SavedRun { plan, ledger, tree } = bytes.try_decode<SavedRun>(body) else fail :damaged
+  if ledger.cap != plan.cap or not (tree.rows.size == ledger.closed() <= plan.periods) {
+    fail :damaged
+  }
+
+  Run { plan, ledger, tree }
 }
 
 // Takes the noise for each block that ends with the earliest open period, shortest first.

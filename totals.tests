@@ -98,3 +98,46 @@ test "the standard error is known before there's any data" {
   expect week.standard_error(2, 2) == 0.0
   expect week.standard_error(0, 8) fails :beyond_horizon
 }
+
+fn run_in_progress() -> Run {
+  var run = Run.new(week), rng = random.new(1)
+  _ = run.add("ann", 0, 3)
+  _ = run.add("bo", 5, 2)
+  run.close_until(3, edit rng)
+  run
+}
+
+test "a restored run has the same answers, and remembers each cap" {
+  original = run_in_progress()
+  var run = Run.restore(original.save())
+  expect run.plan == week and run.closed() == 3
+  expect run.estimate(0, 3) == original.estimate(0, 3)
+  expect run.add("ann", 3, 9) == 2
+  expect run.add("bo", 3, 9) == 3
+}
+
+test "a save that's cut short or has a wrong bit is refused" {
+  saved = run_in_progress().save()
+  for at in 0..saved.size {
+    expect Run.restore(saved[..at]) fails :damaged
+    for bit in 0..8 {
+      var changed = copy saved
+      changed[at] ^= u8(1 << bit)
+      expect Run.restore(changed) fails :damaged
+    }
+  }
+}
+
+test "a save whose parts disagree is refused, even with a good checksum" {
+  run = run_in_progress()
+  var saved = bytes.encode(
+    each(
+      SavedRun { plan: Plan { ..week, cap: 4 }, ledger: run.ledger, tree: run.tree },
+      SavedRun { plan: Plan { ..week, periods: 2 }, ledger: run.ledger, tree: run.tree },
+      SavedRun { plan: week, ledger: run.ledger, tree: Tree.new() },
+    )
+  )
+
+  saved.put_be32(crc.crc32(0, saved))
+  expect Run.restore(saved) fails :damaged
+}

@@ -1,6 +1,7 @@
 // The noisy side of a run: the total of each closed block, with its noise already added. Answers
 // are made from these alone, and none of them ever changes.
 
+import bytes { Bytes }
 import ./blocks
 import ./ledger { add_totals }
 
@@ -9,6 +10,8 @@ must only panic explicitly
 // Each closed period has a row, with the totals of the blocks that it completed, shortest first.
 pub type Tree { pub readonly rows: List<List<i128>> }
   claim every period, row in @rows { row.size == blocks.top_level_at(period + 1) + 1 }
+
+pub Tree is Bytes
 
 pub fn Tree.new() -> Tree {
   claim result.rows.is_empty()

@@ -5,7 +5,7 @@ import totals { Estimate, Plan, Run }
 
 type Person = ann | bo | cy
 type Small = Int where -1 <= it <= 13
-type Step = add(Person, Small, Small) | close(Small) | close_next
+type Step = add(Person, Small, Small) | close(Small) | close_next | restart
 type Horizon = Int where 1 <= it <= 12
 type SmallCap = Int where 1 <= it <= 9
 
@@ -54,6 +54,8 @@ fn expect_agreement(plan: Plan, steps: [Step], seed: Int) {
   for step in steps {
     if step is :add(person, period, amount) {
       expect try_add(edit run, person, period, amount) == model.add(person, period, amount)
+    } else if step is :restart {
+      run = Run.restore(run.save())
     } else {
       period = if step is :close(chosen) { chosen } else { model.closed }
       expect try_close(edit run, period, edit rng) == model.close(period)
@@ -92,6 +94,7 @@ test "the same holds when every period is busy" (seed: Int) {
     }
 
     steps.push(:close_next)
+    if rng.chance(0.25) { steps.push(:restart) }
   }
 
   expect_agreement(Plan { periods: 12, cap: 15, epsilon: 0.5 }, steps, seed)
