@@ -98,3 +98,13 @@ pub fn add_totals(a: i128, b: i128) -> i128 {
 
   a.checked_add(b) else panic("no run has enough contributors or noise to fill an i128")
 }
+
+// What has been counted in one period, whether it's open or closed.
+pub spec fn Ledger.counted_in(self, period: Int) -> Int {
+  if period < 0 or period > Int.max_value() { return 0 }
+  if period < @closed() {
+    @total_before(period + 1) - @total_before(period)
+  } else {
+    @open_total(period)
+  }
+}

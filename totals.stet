@@ -73,6 +73,8 @@ data SavedRun is Bytes { plan: Plan, ledger: Ledger, tree: Tree }
 
 pub fn Run.new(plan: Plan) -> Run {
   claim result.plan == plan and result.closed() == 0
+  claim every contributor: Text { result.spent_by(contributor) == 0 }
+  claim every period: Int { result.counted_in(period) == 0 }
 
   Run { plan, ledger: Ledger.new(plan.cap), tree: Tree.new() }
 }
@@ -85,6 +87,21 @@ pub fn Run.closed(self) -> Int { @tree.rows.size }
 pub fn Run.add(edit self, contributor: Str, period: Int, amount: Int = 1) -> Int fails Refusal {
   claim succeeds == (@closed() <= period < @plan.periods and amount >= 0)
   claim if fails { identical(self, old self) }
+  claim if succeeds {
+    result == min(amount, @plan.cap - (old self).spent_by(contributor))
+      and @spent_by(contributor) == (old self).spent_by(contributor) + result
+      and @counted_in(period) == (old self).counted_in(period) + result
+  }
+
+  claim every other: Text {
+    other == contributor or @spent_by(other) == (old self).spent_by(other)
+  }
+
+  claim every other: Int {
+    other == period or @counted_in(other) == (old self).counted_in(other)
+  }
+
+  claim @plan == old @plan and identical(@tree, old @tree)
 
   @check_open(period)
   if amount < 0 { fail :negative_amount }
@@ -100,7 +117,12 @@ pub fn Run.close(edit self, period: Int, random_bits: fn() -> u64) fails Refusal
     period == (old self).closed() < @plan.periods and @closed() == period + 1
   }
 
+  claim if period == (old self).closed() < @plan.periods { succeeds or fails :not_random }
+
   claim if fails { identical(self, old self) }
+  claim every contributor: Text { @spent_by(contributor) == (old self).spent_by(contributor) }
+  claim every other: Int { @counted_in(other) == (old self).counted_in(other) }
+  claim @plan == old @plan
 
   @check_open(period)
   if period > @closed() { fail :earlier_period_open }
@@ -190,4 +212,16 @@ fn Plan.check_range(self, start: Int, end: Int) fails Refusal {
 fn Plan.noise_scale(self) -> noise.Scale {
   influence = i128(@cap) * blocks.level_count(@periods)
   noise.Scale { numerator: influence * Epsilon(1).units, denominator: @epsilon.units }
+}
+
+// The claims are written in terms of these, which are never compiled, so no caller can read them.
+
+pub spec fn Run.spent_by(self, contributor: Str) -> Int { @ledger.spent_by(contributor) }
+
+pub spec fn Run.counted_in(self, period: Int) -> Int { @ledger.counted_in(period) }
+
+pub spec fn Run.counted_over(self, start: Int, end: Int) -> Int {
+  decreases end - start
+
+  if end <= start { 0 } else { @counted_over(start, end - 1) + @counted_in(end - 1) }
 }
