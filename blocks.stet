@@ -44,13 +44,28 @@ pub fn last_block(start: Int, end: Int) -> Block {
 // latest first.
 pub fn cover(start: Int, end: Int) -> List<Block> {
   require 0 <= start <= end
+  claim result == covering(start, end)
 
   var blocks = List<Block>(), at = end
   while at > start {
+    invariant start <= at and blocks + covering(start, at) == covering(start, end)
+
     block = last_block(start, at)
     blocks.push(block)
     at = block.start()
   }
 
   blocks
+}
+
+// What `cover` returns, in a form that proofs can take apart.
+pub spec fn covering(start: Int, end: Int) -> [Block] {
+  decreases end - start
+  claim every block in result {
+    start <= block.start() < block.end <= end and block.level <= top_level_at(block.end)
+  }
+
+  if not (0 <= start < end <= Int.max_value()) { return [] }
+  block = last_block(start, end)
+  [block] + covering(start, block.start())
 }

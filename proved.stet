@@ -49,6 +49,28 @@ pub fn with_and_without(
   proof_only(0 <= full.counted_over(start, end) - without.counted_over(start, end) <= plan.cap)
 }
 
+// Asks about a range, makes any other calls, and asks again. The answer is still there, unchanged.
+pub fn ask_twice(edit run: Run, calls: [Call], start: Int, end: Int) -> ProofOnly<Bool>
+    fails Refusal {
+  claim if 0 <= start <= end <= (old run).closed() { succeeds and result }
+
+  first = run.estimate(start, end)
+  for call in calls {
+    invariant run.plan == (old run).plan and end <= run.closed()
+    invariant run.noisy_over(start, end) == first.total
+
+    match call {
+      :add(Contribution { contributor, period, amount }) => {
+        _ = run.add(contributor, period, amount) catch _ { continue }
+      }
+      :close(period) => run.close(period, random_bits) catch _ { continue }
+    }
+  }
+
+  second = run.estimate(start, end)
+  proof_only(identical(first, second))
+}
+
 // If two runs differ in just one period, so do their totals over the ranges that have it.
 proof fn totals_follow_periods(a: Run, b: Run, period: Int, start: Int, end: Int) {
   require every other: Int {

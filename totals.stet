@@ -123,6 +123,7 @@ pub fn Run.close(edit self, period: Int, random_bits: fn() -> u64) fails Refusal
   claim every contributor: Text { @spent_by(contributor) == (old self).spent_by(contributor) }
   claim every other: Int { @counted_in(other) == (old self).counted_in(other) }
   claim @plan == old @plan
+  claim @tree.rows[..(old self).closed()] == old @tree.rows
 
   @check_open(period)
   if period > @closed() { fail :earlier_period_open }
@@ -141,6 +142,10 @@ pub fn Run.close(edit self, period: Int, random_bits: fn() -> u64) fails Refusal
 // to be closed.
 pub fn Run.estimate(self, start: Int, end: Int) -> Estimate fails Refusal {
   claim succeeds == (0 <= start <= end <= @closed())
+  claim if succeeds { result.total == @noisy_over(start, end) }
+  claim if succeeds {
+    identical(result.standard_error, @plan.standard_error(start, end))
+  }
 
   @plan.check_range(start, end)
   if end > @closed() { fail :still_open }
@@ -224,4 +229,8 @@ pub spec fn Run.counted_over(self, start: Int, end: Int) -> Int {
   decreases end - start
 
   if end <= start { 0 } else { @counted_over(start, end - 1) + @counted_in(end - 1) }
+}
+
+pub spec fn Run.noisy_over(self, start: Int, end: Int) -> Int {
+  @tree.sum_of(blocks.covering(start, end))
 }

@@ -2,7 +2,7 @@
 // are made from these alone, and none of them ever changes.
 
 import bytes { Bytes }
-import ./blocks
+import ./blocks { Block }
 import ./ledger { add_totals }
 
 must only panic explicitly
@@ -29,6 +29,7 @@ pub fn Tree.push(edit self, take row: List<i128>) {
 // Returns the noisy total of the periods from `start` up to but not including `end`.
 pub fn Tree.total(self, start: Int, end: Int) -> i128 {
   require 0 <= start <= end <= @rows.size
+  claim result == @sum_of(blocks.covering(start, end))
 
   var total: i128 = 0
   for block in blocks.cover(start, end) {
@@ -37,3 +38,9 @@ pub fn Tree.total(self, start: Int, end: Int) -> i128 {
 
   total
 }
+
+pub spec fn Tree.value_of(self, block: Block) -> Int {
+  @rows.get(block.end - 1)?.get(block.level) else 0
+}
+
+pub spec fn Tree.sum_of(self, chosen: [Block]) -> Int { chosen.sum(block => @value_of(block)) }
