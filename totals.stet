@@ -125,6 +125,15 @@ pub fn Run.close(edit self, period: Int, random_bits: fn() -> u64) fails Refusal
   claim @plan == old @plan
   claim @tree.rows[..(old self).closed()] == old @tree.rows
 
+  // Each new block has a draw of its own, at the plan's scale.
+  claim before noise.draw(scale, _) { scale == (old @plan).noise_scale() }
+  claim if succeeds {
+    noise.draw.calls.size == blocks.top_level_at(period + 1) + 1
+      and every level, call in noise.draw.calls {
+        call.result == @noise_in(Block { end: period + 1, level })
+      }
+  }
+
   @check_open(period)
   if period > @closed() { fail :earlier_period_open }
 
@@ -132,6 +141,9 @@ pub fn Run.close(edit self, period: Int, random_bits: fn() -> u64) fails Refusal
   scale = @plan.noise_scale()
   var noises = List<i128>()
   for _ in 0..=blocks.top_level_at(period + 1) {
+    invariant noise.draw.calls.size == noises.size
+    invariant every level, call in noise.draw.calls { call.result == noises[level] }
+
     noises.push(noise.draw(scale, random_bits) catch _ { fail :not_random })
   }
 
@@ -143,6 +155,12 @@ pub fn Run.close(edit self, period: Int, random_bits: fn() -> u64) fails Refusal
 pub fn Run.estimate(self, start: Int, end: Int) -> Estimate fails Refusal {
   claim succeeds == (0 <= start <= end <= @closed())
   claim if succeeds { result.total == @noisy_over(start, end) }
+  claim if succeeds {
+    result.total == @counted_over(start, end) + @noise_over(start, end)
+  } by {
+    blocks_add_up(self, start, end)
+  }
+
   claim if succeeds {
     identical(result.standard_error, @plan.standard_error(start, end))
   }
@@ -188,6 +206,8 @@ pub fn Run.restore(saved: [u8]) -> Run fails Refusal {
 // Takes the noise for each block that ends with the earliest open period, shortest first.
 fn Run.close_with(edit self, noises: [i128]) {
   require @closed() < @plan.periods and noises.size == blocks.top_level_at(@closed() + 1) + 1
+  claim @closed() == (old self).closed() + 1
+  claim every level, added in noises { @noise_in(Block { end: @closed(), level }) == added }
 
   @ledger.close_next()
   end = @ledger.closed()
@@ -198,6 +218,11 @@ fn Run.close_with(edit self, noises: [i128]) {
   }
 
   @tree.push(row)
+  prove every start in 0..=end {
+    @counted_over(start, end) == @ledger.total_before(end) - @ledger.total_before(start)
+  } by {
+    periods_add_up(self, start, end)
+  }
 }
 
 fn Run.check_open(self, period: Int) fails Refusal {
@@ -233,4 +258,32 @@ pub spec fn Run.counted_over(self, start: Int, end: Int) -> Int {
 
 pub spec fn Run.noisy_over(self, start: Int, end: Int) -> Int {
   @tree.sum_of(blocks.covering(start, end))
+}
+
+spec fn Run.noise_in(self, block: Block) -> Int {
+  @tree.value_of(block) - @counted_over(block.end - (1 << block.level), block.end)
+}
+
+spec fn Run.noise_over(self, start: Int, end: Int) -> Int {
+  blocks.covering(start, end).sum(block => @noise_in(block))
+}
+
+proof fn periods_add_up(run: Run, start: Int, end: Int) {
+  require 0 <= start <= end <= run.closed()
+  claim run.counted_over(start, end)
+    == run.ledger.total_before(end) - run.ledger.total_before(start)
+}
+
+proof fn blocks_add_up(run: Run, start: Int, end: Int) {
+  require 0 <= start <= end <= run.closed()
+  decreases end - start
+  claim run.noisy_over(start, end) == run.counted_over(start, end) + run.noise_over(start, end)
+
+  if start < end {
+    middle = blocks.last_block(start, end).start()
+    blocks_add_up(run, start, middle)
+    periods_add_up(run, start, middle)
+    periods_add_up(run, middle, end)
+    periods_add_up(run, start, end)
+  }
 }
