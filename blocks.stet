@@ -69,3 +69,29 @@ pub spec fn covering(start: Int, end: Int) -> [Block] {
   block = last_block(start, end)
   [block] + covering(start, block.start())
 }
+
+// The noise is scaled by the count of levels, so it would be too small if a period were in more
+// blocks than that. It's in one of each level at most, and no block is above the counted levels.
+pub proof fn one_block_for_each_level(periods: Int, period: Int, a: Block, b: Block) {
+  require a.end <= periods and a.level <= top_level_at(a.end) and a.start() <= period < a.end
+  require b.end <= periods and b.level <= top_level_at(b.end) and b.start() <= period < b.end
+  claim a.level < level_count(periods)
+  claim if a.level == b.level { a == b }
+
+  if a.level == b.level {
+    is_aligned(a)
+    is_aligned(b)
+    near_multiples_are_equal(a.end, b.end, 1 << a.level)
+  }
+}
+
+proof fn is_aligned(block: Block) {
+  require block.level <= top_level_at(block.end)
+  claim block.end % (1 << block.level) == 0
+}
+
+proof fn near_multiples_are_equal(a: Int, b: Int, step: Int) {
+  require a >= 0 and b >= 0 and step >= 1 and a % step == 0 and b % step == 0
+  require -step < a - b < step
+  claim a == b
+}
