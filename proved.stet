@@ -71,6 +71,14 @@ pub fn ask_twice(edit run: Run, calls: [Call], start: Int, end: Int) -> ProofOnl
   proof_only(identical(first, second))
 }
 
+// A restart changes nothing, so the laws above hold across one too.
+pub fn save_and_restore(run: Run) -> ProofOnly<Bool> fails Refusal {
+  claim succeeds and result
+
+  restored = Run.restore(run.save())
+  proof_only(identical(restored, run))
+}
+
 // If two runs differ in just one period, so do their totals over the ranges that have it.
 proof fn totals_follow_periods(a: Run, b: Run, period: Int, start: Int, end: Int) {
   require every other: Int {

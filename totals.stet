@@ -183,6 +183,8 @@ pub fn Plan.standard_error(self, start: Int, end: Int) -> F64 fails Refusal {
 // it as private as the raw data. Store it after each close and before publishing from that period,
 // or a restart would close the period again with other noise.
 pub fn Run.save(self) -> List<u8> {
+  claim is_save_of(result, self)
+
   var saved = bytes.encode(SavedRun { plan: @plan, ledger: @ledger, tree: @tree })
   saved.put_be32(crc.crc32(0, saved))
   saved
@@ -190,6 +192,12 @@ pub fn Run.save(self) -> List<u8> {
 
 // Carries on from the latest `save`. An earlier one would forget noise that has been published.
 pub fn Run.restore(saved: [u8]) -> Run fails Refusal {
+  claim every run: Run {
+    if is_save_of(saved, run) { succeeds and identical(result, run) }
+  }
+
+  proof maps_go_by_entries()
+
   // Without the checksum, a damaged number could change an answer, or give someone more of the cap.
   checksum = saved.be32(saved.size - 4) else fail :damaged
   body = saved[..saved.size - 4]
@@ -266,6 +274,13 @@ spec fn Run.noise_in(self, block: Block) -> Int {
 
 spec fn Run.noise_over(self, start: Int, end: Int) -> Int {
   blocks.covering(start, end).sum(block => @noise_in(block))
+}
+
+spec fn is_save_of(saved: [u8], run: Run) -> Bool {
+  if saved.size < 4 { return false }
+  body = saved[..saved.size - 4]
+  saved.be32(saved.size - 4) == crc.crc32(0, body)
+    and bytes.spells(body, SavedRun { plan: run.plan, ledger: run.ledger, tree: run.tree })
 }
 
 proof fn periods_add_up(run: Run, start: Int, end: Int) {
