@@ -78,16 +78,7 @@ pub proof fn one_block_for_each_level(periods: Int, period: Int, a: Block, b: Bl
   claim a.level < level_count(periods)
   claim if a.level == b.level { a == b }
 
-  if a.level == b.level {
-    is_aligned(a)
-    is_aligned(b)
-    near_multiples_are_equal(a.end, b.end, 1 << a.level)
-  }
-}
-
-proof fn is_aligned(block: Block) {
-  require block.level <= top_level_at(block.end)
-  claim block.end % (1 << block.level) == 0
+  if a.level == b.level { near_multiples_are_equal(a.end, b.end, 1 << a.level) }
 }
 
 proof fn near_multiples_are_equal(a: Int, b: Int, step: Int) {

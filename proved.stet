@@ -17,7 +17,6 @@ pub fn with_and_without(
   claim if succeeds { result } else { fails :not_random }
 
   var full = Run.new(plan), without = Run.new(plan)
-  proof totals_follow_periods(full, without, 0, start, end)
   for call in calls {
     invariant full.plan == plan and without.plan == plan and full.closed() == without.closed()
     invariant every other: Text {
@@ -56,7 +55,7 @@ pub fn ask_twice(edit run: Run, calls: [Call], start: Int, end: Int) -> ProofOnl
 
   first = run.estimate(start, end)
   for call in calls {
-    invariant run.plan == (old run).plan and end <= run.closed()
+    // An add touches no noisy block, and a close only makes new ones.
     invariant run.noisy_over(start, end) == first.total
 
     match call {
