@@ -18,3 +18,11 @@
 5. Every published number has enough noise to hide whether one person took part.
 6. An answer is the capped total of just the periods that were asked for, plus noise of the size
    that it states.
+
+## Other rules that a user would notice
+- A negative amount is refused, and an amount of 0 is accepted.
+- A contribution to a closed period is refused, and isn't moved to a later one.
+- An empty range has a total of 0 and no error, as long as it doesn't lie past the closed periods.
+- Answers for different ranges needn't add up, and a running total can fall from one period to the
+  next, since each range uses its own blocks.
+- A period that nobody added to gets noise like any other.
