@@ -27,7 +27,9 @@ fn main() {
 
 demo/main.stet is a longer example. Build it with `stet build demo/main.stet -o tmp/demo`.
 
-A `Plan` is fixed for the whole run. Choose it without looking at the data.
+A `Plan` is fixed for the whole run. Choose it without looking at the data. Each field has to be
+above 0, so check a number from outside with `Periods.of`, `Cap.of` or `Epsilon.of`.
+`Millionths.read` turns text into a number for the last.
 
 | Field | What it is |
 |-|-|

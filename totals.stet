@@ -17,7 +17,8 @@ must only panic explicitly
 
 pub type Periods = Int where it >= 1
 pub type Cap = ledger.Cap
-pub type Epsilon = Decimal(6) where it > 0
+pub type Millionths = Decimal(6)
+pub type Epsilon = Millionths where it > 0
 
 // What's fixed before a run begins. Choose it without looking at the data.
 pub data Plan {

@@ -78,6 +78,12 @@ test "a period stays open if its bits are stuck" {
   expect run.close(0, () => rng.next()) succeeds
 }
 
+test "a plan's numbers from outside can be checked" {
+  expect Periods.of(0) is none and Cap.of(-1) is none and Epsilon.of(0) is none
+  expect Periods.of(1) == 1 and Cap.of(1) == 1
+  expect Millionths.read("0.5") is some(number) and Epsilon.of(number) == 0.5
+}
+
 test "the most extreme plans work" {
   plan = Plan {
     periods: each(1, Int.max_value()),
