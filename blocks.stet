@@ -18,6 +18,9 @@ pub fn Block.start(self) -> Int { @end - (1 << @level) }
 pub fn level_count(periods: Int) -> Int {
   require periods >= 1
 
+  // The longest block that fits in the horizon is on the last level.
+  claim 1 <= result <= 63 and 1 << (result - 1) <= periods < 1 << result
+
   periods.bit_width()
 }
 

@@ -249,6 +249,9 @@ fn Plan.check_range(self, start: Int, end: Int) fails Refusal {
 // One contributor can move the blocks of each level by the cap in all. So the scale that hides them
 // is cap * levels / epsilon.
 fn Plan.noise_scale(self) -> noise.Scale {
+  claim result.numerator == @cap * blocks.level_count(@periods) * 1_000_000
+  claim result.denominator == @epsilon.units
+
   influence = i128(@cap) * blocks.level_count(@periods)
   noise.Scale { numerator: influence * Epsilon(1).units, denominator: @epsilon.units }
 }

@@ -97,6 +97,20 @@ test "the most extreme plans work" {
   expect run.estimate(0, run.closed()).standard_error.is_finite()
 }
 
+test "the scale is cap * levels / epsilon, for large plans too" {
+  (plan, scale) = each(
+    (Plan { periods: 1, cap: 1, epsilon: 1 }, 1),
+    (Plan { periods: 365, cap: 5, epsilon: 1 }, 45),
+    (Plan { periods: 365, cap: 1000, epsilon: 0.25 }, 36_000),
+    (Plan { periods: 1023, cap: 6, epsilon: 20 }, 3),
+    (Plan { periods: 1024, cap: 6, epsilon: 0.000_001 }, 66_000_000),
+    (Plan { periods: Int.max_value(), cap: 1 << 62, epsilon: 63 }, 1 << 62),
+  )
+
+  noise.Scale { numerator, denominator } = plan.noise_scale()
+  expect numerator == denominator * scale
+}
+
 test "the standard error is known before there's any data" {
   // A week has 3 levels, so the scale is 15. Each block's variance is then about 2 * 15^2 - 1/6.
   expect week.standard_error(0, 4).to_fixed(2) == "21.21"
