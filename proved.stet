@@ -1,12 +1,12 @@
 // Laws about whole runs. Each is a function that makes the real calls, and users can't import them.
 
+import ./blocks
 import ./totals { Plan, Refusal, Run }
 
 pub data Contribution { contributor: Text, period: Int, amount: Int }
 pub type Call = add(Contribution) | close(Int)
 
-// Makes the same calls on two runs, but leaves all of one person's contributions out of the second.
-// Their exact totals then differ by no more than the cap, over any range of periods.
+// With and without one person, the exact total of any range differs by no more than the cap.
 pub fn with_and_without(
   plan: Plan,
   person: Text,
@@ -16,6 +16,34 @@ pub fn with_and_without(
 ) -> ProofOnly<Bool> fails Refusal {
   claim if succeeds { result } else { fails :not_random }
 
+  (full, without) = run_both(plan, person, calls)
+  proof_only(0 <= full.counted_over(start, end) - without.counted_over(start, end) <= plan.cap)
+}
+
+// With and without one person, the differences in all of the tree's blocks add up to no more than
+// epsilon times the noise's scale. That's the condition under which Laplace noise hides them.
+pub fn scale_hides_one_person(plan: Plan, person: Text, calls: [Call]) -> ProofOnly<Bool>
+    fails Refusal {
+  claim if succeeds { result } else { fails :not_random }
+
+  (full, without) = run_both(plan, person, calls)
+  scale = plan.noise_scale()
+  proof levels_move_by_the_cap(full, without, 63)
+
+  // This is moved <= epsilon * scale, with the fractions multiplied out.
+  spec moved = moved_in_tree(full, without)
+  proof_only(moved * scale.denominator * 1_000_000 <= plan.epsilon.units * scale.numerator)
+}
+
+// Makes the same calls on two runs, but leaves all of one person's contributions out of the second.
+fn run_both(plan: Plan, person: Text, calls: [Call]) -> (Run, Run) fails Refusal {
+  claim succeeds or fails :not_random
+  claim if succeeds {
+    result.0.plan == plan
+      and result.0.closed() == result.1.closed()
+      and differ_within(result.0, result.1, plan.cap)
+  }
+
   var full = Run.new(plan), without = Run.new(plan)
   for call in calls {
     invariant full.plan == plan and without.plan == plan and full.closed() == without.closed()
@@ -23,9 +51,7 @@ pub fn with_and_without(
       other == person or full.spent_by(other) == without.spent_by(other)
     }
 
-    invariant 0
-      <= full.counted_over(start, end) - without.counted_over(start, end)
-      <= full.spent_by(person)
+    invariant differ_within(full, without, full.spent_by(person))
 
     spec full_before = full
     spec without_before = without
@@ -33,19 +59,19 @@ pub fn with_and_without(
       :add(Contribution { contributor, period, amount }) => {
         _ = full.add(contributor, period, amount) catch _ { continue }
         if contributor != person { _ = without.add(contributor, period, amount) }
-        proof totals_follow_periods(full, full_before, period, start, end)
-        proof totals_follow_periods(without, without_before, period, start, end)
+        proof totals_follow_periods(full, full_before, period)
+        proof totals_follow_periods(without, without_before, period)
       }
       :close(period) => {
         full.close(period, random_bits) catch _ { continue }
         without.close(period, random_bits)
-        proof totals_follow_periods(full, full_before, period, start, end)
-        proof totals_follow_periods(without, without_before, period, start, end)
+        proof totals_follow_periods(full, full_before, period)
+        proof totals_follow_periods(without, without_before, period)
       }
     }
   }
 
-  proof_only(0 <= full.counted_over(start, end) - without.counted_over(start, end) <= plan.cap)
+  (full, without)
 }
 
 // Asks about a range, makes any other calls, and asks again. The answer is still there, unchanged.
@@ -78,14 +104,80 @@ pub fn save_and_restore(run: Run) -> ProofOnly<Bool> fails Refusal {
   proof_only(identical(restored, run))
 }
 
+spec fn difference(a: Run, b: Run, start: Int, end: Int) -> Int {
+  a.counted_over(start, end) - b.counted_over(start, end)
+}
+
+spec fn differ_within(a: Run, b: Run, most: Int) -> Bool {
+  every start: Int {
+    every end: Int { 0 <= difference(a, b, start, end) <= most }
+  }
+}
+
+// Adds up how far apart two runs' exact totals are, over every block that has been given noise.
+spec fn moved_in_tree(a: Run, b: Run) -> Int { moved_in_levels(a, b, 63) }
+
+spec fn moved_in_levels(a: Run, b: Run, levels: Int) -> Int {
+  if levels <= 0 { return 0 }
+  moved_in_levels(a, b, levels - 1) + moved_in_level(a, b, levels - 1, a.closed())
+}
+
+spec fn moved_in_level(a: Run, b: Run, level: Int, end: Int) -> Int {
+  if end <= 0 { return 0 }
+  earlier = moved_in_level(a, b, level, end - 1)
+  if not a.has_block(end, level) { return earlier }
+  earlier + difference(a, b, end - (1 << level), end).abs()
+}
+
+proof fn levels_move_by_the_cap(a: Run, b: Run, levels: Int) {
+  require differ_within(a, b, a.plan.cap) and 0 <= levels <= 63
+  claim moved_in_levels(a, b, levels)
+    <= a.plan.cap * min(levels, blocks.level_count(a.plan.periods))
+
+  if levels > 0 {
+    levels_move_by_the_cap(a, b, levels - 1)
+    level_moves_once(a, b, levels - 1, a.closed())
+  }
+}
+
+// The blocks of one level don't overlap, so together they move no further than the range they span.
+proof fn level_moves_once(a: Run, b: Run, level: Int, end: Int) {
+  require differ_within(a, b, a.plan.cap) and 0 <= level <= 62 and 0 <= end <= a.closed()
+  decreases end
+  claim moved_in_level(a, b, level, end) <= difference(a, b, 0, end - end % (1 << level))
+
+  if end > 0 {
+    level_moves_once(a, b, level, end - 1)
+    remainder_steps(end, 1 << level)
+    if end % (1 << level) == 0 {
+      ranges_join(a, end - (1 << level), end)
+      ranges_join(b, end - (1 << level), end)
+    }
+  }
+}
+
+proof fn remainder_steps(n: Int, step: Int) {
+  require n >= 1 and step >= 1
+  claim (n - 1) % step == if n % step == 0 { step - 1 } else { n % step - 1 }
+}
+
+proof fn ranges_join(run: Run, middle: Int, end: Int) {
+  require 0 <= middle <= end
+  claim run.counted_over(0, end) == run.counted_over(0, middle) + run.counted_over(middle, end)
+}
+
 // If two runs differ in just one period, so do their totals over the ranges that have it.
-proof fn totals_follow_periods(a: Run, b: Run, period: Int, start: Int, end: Int) {
+proof fn totals_follow_periods(a: Run, b: Run, period: Int) {
   require every other: Int {
     other == period or a.counted_in(other) == b.counted_in(other)
   }
 
-  claim a.counted_over(start, end) - b.counted_over(start, end)
-    == if start <= period < end { a.counted_in(period) - b.counted_in(period) } else { 0 }
+  claim every start: Int {
+    every end: Int {
+      difference(a, b, start, end)
+        == if start <= period < end { a.counted_in(period) - b.counted_in(period) } else { 0 }
+    }
+  }
 }
 
 // The proofs know nothing about what this returns, so they hold for any bits.

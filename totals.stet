@@ -248,7 +248,7 @@ fn Plan.check_range(self, start: Int, end: Int) fails Refusal {
 
 // One contributor can move the blocks of each level by the cap in all. So the scale that hides them
 // is cap * levels / epsilon.
-fn Plan.noise_scale(self) -> noise.Scale {
+internal fn Plan.noise_scale(self) -> noise.Scale {
   claim result.numerator == @cap * blocks.level_count(@periods) * 1_000_000
   claim result.denominator == @epsilon.units
 
@@ -270,6 +270,11 @@ pub spec fn Run.counted_over(self, start: Int, end: Int) -> Int {
 
 pub spec fn Run.noisy_over(self, start: Int, end: Int) -> Int {
   @tree.sum_of(blocks.covering(start, end))
+}
+
+// Whether the tree holds a noisy total for the 2^level periods just before `end`.
+internal spec fn Run.has_block(self, end: Int, level: Int) -> Bool {
+  1 <= end <= @closed() and 0 <= level < @tree.rows[end - 1].size
 }
 
 spec fn Run.noise_in(self, block: Block) -> Int {
