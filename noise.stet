@@ -28,26 +28,78 @@ pub fn Scale.standard_deviation(self) -> F64 {
 // `random_bits` can't fail. If it could, a caller would try again, and that would favor the short
 // draws, which are the ones with little noise.
 pub fn draw(scale: Scale, random_bits: fn() -> u64) -> i128 fails NotRandom {
+  // The first value that comes up is the one that's returned, however large it is.
+  claim before try_draw(tried, _) { tried == scale and not try_draw returned some(_) }
+  claim if succeeds { last try_draw returned some(value) and result == value }
+  claim if fails { try_draw failed _ or try_draw.calls.size == 1000 }
+
   for _ in 0..max_rounds {
-    // The chance of each `steps` is proportional to exp(-steps / numerator). Its remainder and its
-    // quotient by the numerator are independent, and are drawn separately.
-    remainder = below(scale.numerator, random_bits)
-    if not exp_chance(remainder, scale.numerator, random_bits) { continue }
-    steps = remainder + scale.numerator * count_successes(random_bits)
-
-    size = steps / scale.denominator
-    if (random_bits() & 1) == 0 { return size }
-
-    // Accepting -0 as well as 0 would make it twice as likely as it should be.
-    if size != 0 { return -size }
+    if try_draw(scale, random_bits) is some(value) { return value }
   }
 
   fail NotRandom {}
 }
 
+// Returns none if the draw has to start again.
+fn try_draw(scale: Scale, random_bits: fn() -> u64) -> i128? fails NotRandom {
+  // Nothing limits the size. If anything did, the answers past that limit could only come about
+  // with a given person in the data.
+  claim if succeeds {
+    last try_remainder(scale.numerator) returned none and result is none
+      or last try_remainder(scale.numerator) returned some(remainder)
+        and last count_successes returned quotient
+        and last is_heads returned is_positive
+        and is_signed(
+          result,
+          (remainder + scale.numerator * quotient) / scale.denominator,
+          is_positive,
+        )
+  }
+
+  claim try_remainder.calls.size == 1
+    and count_successes.calls.size <= 1
+    and is_heads.calls.size <= 1
+  claim if fails { try_remainder failed _ or count_successes failed _ }
+
+  // The chance of each `steps` is proportional to exp(-steps / numerator). Its remainder and its
+  // quotient by the numerator are independent, and are drawn separately.
+  remainder = try try_remainder(scale.numerator, random_bits)
+  steps = remainder + scale.numerator * count_successes(random_bits)
+
+  size = steps / scale.denominator
+  if is_heads(random_bits) { return size }
+
+  // Accepting -0 as well as 0 would make it twice as likely as it should be.
+  if size == 0 { none } else { -size }
+}
+
+spec fn is_signed(value: i128?, size: Int, is_positive: Bool) -> Bool {
+  match value {
+    some(number) => if is_positive { number == size } else { number == -size and size != 0 }
+    none => size == 0 and not is_positive
+  }
+}
+
+// Picks a number below `limit`, and keeps it with a chance of exp(-number / limit).
+fn try_remainder(limit: Term, random_bits: fn() -> u64) -> i128? fails NotRandom {
+  claim if succeeds and result is some(kept) { 0 <= kept < limit }
+
+  remainder = below(limit, random_bits)
+  if exp_chance(remainder, limit, random_bits) { remainder } else { none }
+}
+
 // Returns how many tries in a row succeed, when each has a chance of exp(-1).
 fn count_successes(random_bits: fn() -> u64) -> Int fails NotRandom {
   claim if succeeds { 0 <= result < max_rounds }
+  claim before exp_chance(part, whole, _) {
+    part == 1 and whole == 1 and not exp_chance returned false
+  }
+
+  claim if succeeds {
+    exp_chance.calls.size == result + 1 and last exp_chance returned false
+  }
+
+  claim if fails { exp_chance failed _ or exp_chance.calls.size == 1000 }
 
   for count in 0..max_rounds {
     if not exp_chance(1, 1, random_bits) { return count }
@@ -55,6 +107,8 @@ fn count_successes(random_bits: fn() -> u64) -> Int fails NotRandom {
 
   fail NotRandom {}
 }
+
+fn is_heads(random_bits: fn() -> u64) -> Bool { (random_bits() & 1) == 0 }
 
 // Returns true with a chance of exp(-x), where x is part / whole. Round k is reached and passed
 // with a chance of x^k / k!, so the chances of stopping in an odd round add up to the series for

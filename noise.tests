@@ -36,6 +36,58 @@ test "the largest scale has the right tails, and random low bits" {
   expect is_plausible(draws.count(noise => noise % 8 == 0), 0.125)
 }
 
+// Returns the words that make `below` pick these numbers, in turn.
+fn words_for(numbers: [i128]) -> List<u64> {
+  numbers.flat_map(number => [u64(number >> 64) << 2, u64.wrap(number)])
+}
+
+// Returns the words that lead a draw to `steps`, which no sample could reach if it's far out.
+fn path_to(steps: i128, numerator: Term, is_positive: Bool) -> List<u64> {
+  var words = words_for([steps % numerator, numerator - 1])
+  for _ in 0..Int(steps / numerator) { words.extend(words_for([0, 0, 1])) }
+  words + words_for([0, 1]) + [if is_positive { 0 } else { 1 }]
+}
+
+fn draw_from(scale: Scale, words: [u64]) -> i128 {
+  var used = 0
+  value = draw(scale, () => {
+    used += 1
+    words[used - 1]
+  })
+
+  expect used == words.size
+  value
+}
+
+// A value that couldn't be drawn would leave an answer that only one of two data sets could give.
+test "every value within 1000 scales can be drawn" {
+  scale = Scale { numerator: 2, denominator: 3 }
+  for size in 1..667 {
+    expect draw_from(scale, path_to(3 * size, 2, true)) == size
+    expect draw_from(scale, path_to(3 * size, 2, false)) == -size
+  }
+}
+
+test "the far tail can be reached at any scale" (scale: Scale, is_positive: Bool) {
+  steps = scale.numerator * each(10, 100, 1000) - 1
+  size = steps / scale.denominator
+  value = draw_from(scale, path_to(steps, scale.numerator, is_positive or size == 0))
+  expect value == if is_positive { size } else { -size }
+}
+
+test "a draw past 1000 scales fails, and isn't cut down to fit" {
+  expect draw_from(
+    Scale { numerator: 7, denominator: 3 },
+    path_to(7000, 7, true),
+  ) fails NotRandom {}
+}
+
+test "a source that only ever gives -0 fails" {
+  minus_zero = path_to(0, 7, false)
+  words = List.filled(1000, minus_zero).flat_map(round => round)
+  expect draw_from(Scale { numerator: 7, denominator: 3 }, words) fails NotRandom {}
+}
+
 test "a number past the last whole multiple is drawn again" {
   // 2^126 - 1 is a multiple of 3, and is the only number that has to be skipped.
   var words: List<u64> = [u64.max_value(), u64.max_value(), 0, 5].reversed()
