@@ -83,6 +83,17 @@ spec fn is_signed(value: i128?, size: Int, is_positive: Bool) -> Bool {
 // Picks a number below `limit`, and keeps it with a chance of exp(-number / limit).
 fn try_remainder(limit: Term, random_bits: fn() -> u64) -> i128? fails NotRandom {
   claim if succeeds and result is some(kept) { 0 <= kept < limit }
+  claim before exp_chance(part, whole, _) {
+    whole == limit and below.calls.size == 1 and below(limit) returned (part)
+  }
+
+  claim if succeeds {
+    exp_chance.calls.size == 1
+      and last exp_chance(part) returned is_kept
+      and result == if is_kept { some(part) } else { none }
+  }
+
+  claim if fails { below failed _ or exp_chance failed _ }
 
   remainder = below(limit, random_bits)
   if exp_chance(remainder, limit, random_bits) { remainder } else { none }
@@ -108,13 +119,20 @@ fn count_successes(random_bits: fn() -> u64) -> Int fails NotRandom {
   fail NotRandom {}
 }
 
-fn is_heads(random_bits: fn() -> u64) -> Bool { (random_bits() & 1) == 0 }
-
 // Returns true with a chance of exp(-x), where x is part / whole. Round k is reached and passed
 // with a chance of x^k / k!, so the chances of stopping in an odd round add up to the series for
 // exp(-x).
 fn exp_chance(part: i128, whole: Term, random_bits: fn() -> u64) -> Bool fails NotRandom {
   require 0 <= part <= whole
+  claim before below(limit, _) {
+    limit == whole * (below.calls.size + 1) and every below returned earlier { earlier < part }
+  }
+
+  claim if succeeds {
+    last below returned number and number >= part and result == (below.calls.size % 2 == 1)
+  }
+
+  claim if fails { below failed _ or below.calls.size == 1000 }
 
   for round in 1..=max_rounds {
     if below(whole * round, random_bits) >= part { return round % 2 == 1 }
@@ -127,15 +145,50 @@ fn exp_chance(part: i128, whole: Term, random_bits: fn() -> u64) -> Bool fails N
 fn below(limit: i128, random_bits: fn() -> u64) -> i128 fails NotRandom {
   require 1 <= limit <= 1 << 100
   claim if succeeds { 0 <= result < limit }
+  claim before wide_number(_) {
+    every wide_number returned earlier { not is_fair(earlier, limit) }
+  }
+
+  claim if succeeds {
+    last wide_number returned number and is_fair(number, limit) and result == number % limit
+  }
+
+  claim if fails { wide_number.calls.size == 1000 }
 
   // Past the last multiple of `limit`, the low remainders would get one more chance than the rest.
   span: i128 = 1 << 126
   fair_span = span - span % limit
   for _ in 0..max_rounds {
-    high = i128(random_bits() >> 2)
-    number = (high << 64) + random_bits()
+    number = wide_number(random_bits)
+
     if number < fair_span { return number % limit }
   }
 
   fail NotRandom {}
 }
+
+// Whether `number` is in a whole stretch of `limit` wide numbers, which has each remainder once.
+spec fn is_fair(number: Int, limit: Int) -> Bool {
+  limit >= 1 and number - number % limit + limit <= 1 << 126
+}
+
+// Returns a number of 126 bits.
+fn wide_number(random_bits: fn() -> u64) -> i128 {
+  claim 0 <= result < 1 << 126
+  claim next_word.calls.size == 2
+    and next_word.calls[0].result is some(first)
+    and next_word.calls[1].result is some(second)
+    and result == (first / 4) * (1 << 64) + second
+
+  high = i128(next_word(random_bits) >> 2)
+  (high << 64) + next_word(random_bits)
+}
+
+fn is_heads(random_bits: fn() -> u64) -> Bool {
+  claim next_word.calls.size == 1 and last next_word returned word and result == (word % 2 == 0)
+
+  (next_word(random_bits) & 1) == 0
+}
+
+// Every word is read here, since a claim can't name the calls of a function parameter.
+fn next_word(random_bits: fn() -> u64) -> u64 { random_bits() }
