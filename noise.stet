@@ -160,7 +160,6 @@ fn below(limit: i128, random_bits: fn() -> u64) -> i128 fails NotRandom {
   fair_span = span - span % limit
   for _ in 0..max_rounds {
     number = wide_number(random_bits)
-
     if number < fair_span { return number % limit }
   }
 
@@ -191,4 +190,13 @@ fn is_heads(random_bits: fn() -> u64) -> Bool {
 }
 
 // Every word is read here, since a claim can't name the calls of a function parameter.
-fn next_word(random_bits: fn() -> u64) -> u64 { random_bits() }
+fn next_word(random_bits: fn() -> u64) -> u64 {
+  claim last note_word(noted) returned _ and result == noted
+
+  word = random_bits()
+  note_word(word)
+  word
+}
+
+// Does nothing. A law in proved.stet names this call, to see each word as it's read.
+fn note_word(_word: u64) {}

@@ -1,6 +1,7 @@
 // Laws about whole runs. Each is a function that makes the real calls, and users can't import them.
 
 import ./blocks
+import ./noise
 import ./totals { Plan, Refusal, Run }
 
 pub data Contribution { contributor: Text, period: Int, amount: Int }
@@ -94,6 +95,15 @@ pub fn ask_twice(edit run: Run, calls: [Call], start: Int, end: Int) -> ProofOnl
 
   second = run.estimate(start, end)
   proof_only(identical(first, second))
+}
+
+// In any period, each word that the sampler reads is the caller's latest, unchanged. And before
+// each read, the caller has been asked for as many words as have been read.
+pub fn close_with_callers_bits(edit run: Run, period: Int) fails Refusal {
+  claim before noise.next_word(_) { noise.next_word.calls.size == random_bits.calls.size }
+  claim before noise.note_word(word) { last random_bits returned (word) }
+
+  run.close(period, random_bits)
 }
 
 // A restart changes nothing, so the laws above hold across one too.

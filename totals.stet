@@ -126,6 +126,9 @@ pub fn Run.close(edit self, period: Int, random_bits: fn() -> u64) fails Refusal
   claim @plan == old @plan
   claim @tree.rows[..(old self).closed()] == old @tree.rows
 
+  // Refusing a draw for any other reason, such as its size, would change the noise.
+  claim (fails :not_random) == (noise.draw failed _)
+
   // Each new block has a draw of its own, at the plan's scale.
   claim before noise.draw(scale, _) { scale == (old @plan).noise_scale() }
   claim if succeeds {

@@ -111,6 +111,24 @@ test "the scale is cap * levels / epsilon, for large plans too" {
   expect numerator == denominator * scale
 }
 
+test "all through a long run, each block's noise is the next draw from the caller's bits" {
+  var run = Run.new(Plan { periods: 5000, cap: 7, epsilon: 0.5 })
+  var rng = random.new(1), same_rng = random.new(1)
+  scale = noise.Scale { numerator: 7 * 13 * 1_000_000, denominator: 500_000 }
+  for end in 1..=5000 {
+    _ = run.add("person {end}", end - 1, 3)
+    run.close(end - 1, () => rng.next())
+    if end % 1500 == 0 { run = Run.restore(run.save()) }
+
+    var length = 1
+    while end % length == 0 {
+      drawn = noise.draw(scale, () => same_rng.next())
+      expect run.estimate(end - length, end).total == 3 * length + drawn
+      length *= 2
+    }
+  }
+}
+
 test "the standard error is known before there's any data" {
   // A week has 3 levels, so the scale is 15. Each block's variance is then about 2 * 15^2 - 1/6.
   expect week.standard_error(0, 4).to_fixed(2) == "21.21"

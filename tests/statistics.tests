@@ -61,3 +61,19 @@ test "the best attack gains a factor of e^epsilon, however much a contributor se
 
   expect 0.9 < (F64(guesses[1]) / F64(guesses[0])).ln() < 1.1
 }
+
+test "late in a long run, the noise is still even, unrelated and of the size that's stated" {
+  plan = Plan { periods: 1 << 16, cap: 20, epsilon: 2 }
+  var rng = random.new(4)
+  run = finished_run(plan, 0, edit rng)
+  for (first, length) in [(32, 1), (4096, 1), (60_000, 1), (32_768, 2), (32_768, 8)] {
+    starts = List.filled_by(run_count, index => first + index * length)
+    errors = starts.map(start => F64(run.estimate(start, start + length).total))
+    stated = run.estimate(first, first + length).standard_error
+    expect 0.93 < root_mean_square(errors) / stated < 1.07
+    expect 0.465 < F64(errors.count(error => error < 0.0)) / F64(run_count) < 0.535
+
+    neighbors = List.filled_by(run_count - 1, index => errors[index] * errors[index + 1])
+    expect mean(neighbors).abs() < 4.0 * stated * stated / F64(run_count).sqrt()
+  }
+}
