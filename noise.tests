@@ -36,6 +36,31 @@ test "the largest scale has the right tails, and random low bits" {
   expect is_plausible(draws.count(noise => noise % 8 == 0), 0.125)
 }
 
+// Adds up the variance from each value's chance, until the rest are too rare to matter.
+fn summed_deviation(scale: F64) -> F64 {
+  var weight = 1.0, squares = 0.0
+  for size in 1..=(60.0 * scale).to_int_clamped(10, 1_000_000) {
+    chance = (-F64(size) / scale).exp()
+    weight += 2.0 * chance
+    squares += 2.0 * chance * F64(size * size)
+  }
+
+  (squares / weight).sqrt()
+}
+
+test "the standard deviation is the distribution's, from tiny scales to the largest" {
+  denominator = each(1, 300, 1_000_000, Int.max_value())
+  for bits in 0..=90 {
+    numerator: Term = 1 << bits
+    scale = F64(numerator) / F64(denominator)
+
+    // At a large scale, the distribution is as wide as the continuous one.
+    expected = if scale < 1000.0 { summed_deviation(scale) } else { 2.0.sqrt() * scale }
+    stated = Scale { numerator, denominator }.standard_deviation()
+    expect (stated - expected).abs() <= 1e-7 * expected + 1e-100
+  }
+}
+
 // Returns the words that make `below` pick these numbers, in turn.
 fn words_for(numbers: [i128]) -> List<u64> {
   numbers.flat_map(number => [u64(number >> 64) << 2, u64.wrap(number)])

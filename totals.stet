@@ -179,6 +179,12 @@ pub fn Run.estimate(self, start: Int, end: Int) -> Estimate fails Refusal {
 pub fn Plan.standard_error(self, start: Int, end: Int) -> F64 fails Refusal {
   claim succeeds == (0 <= start <= end <= @periods)
 
+  // The answer has a separate draw for each of its blocks, so their variances add up.
+  claim if succeeds {
+    draws = blocks.covering(start, end).size
+    identical(result, F64(draws).sqrt() * @noise_scale().standard_deviation())
+  }
+
   @check_range(start, end)
   F64(blocks.cover(start, end).size).sqrt() * @noise_scale().standard_deviation()
 }

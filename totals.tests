@@ -137,6 +137,32 @@ test "the standard error is known before there's any data" {
   expect week.standard_error(0, 8) fails :beyond_horizon
 }
 
+// Works up from single periods, taking a block from each end of the range where it has no partner.
+fn block_count(start: Int, end: Int) -> Int {
+  if start >= end { return 0 }
+  start % 2 + end % 2 + block_count(start / 2 + start % 2, end / 2)
+}
+
+fn expect_stated_error(plan: Plan, start: Int, end: Int) {
+  in_blocks = plan.standard_error(start, end) / plan.standard_error(0, 1)
+  expect (in_blocks * in_blocks - F64(block_count(start, end))).abs() < 1e-9
+}
+
+test "the standard error counts every block, in each range of a year" {
+  year = Plan { periods: 365, cap: 5, epsilon: 1 }
+  expect year.standard_error(0, 1).to_fixed(2) == "63.64"
+  for end in 0..=365 {
+    for start in 0..=end { expect_stated_error(year, start, end) }
+  }
+}
+
+test "and in the ranges of the longest run" (a: Int, b: Int) {
+  plan = Plan { ..week, periods: Int.max_value() }
+  (low, high) = (a & Int.max_value(), b & Int.max_value())
+  expect_stated_error(plan, min(low, high), max(low, high))
+  expect_stated_error(plan, 1, Int.max_value())
+}
+
 fn run_in_progress() -> Run {
   var run = Run.new(week), rng = random.new(1)
   _ = run.add("ann", 0, 3)

@@ -36,6 +36,20 @@ test "each range's error averages zero, and is of the size that's stated" {
   }
 }
 
+test "a year's long ranges have the error that's stated" {
+  plan = Plan { periods: 365, cap: 10, epsilon: 1 }
+  var rng = random.new(5), runs = List<Run>()
+  for _ in 0..1000 { runs.push(finished_run(plan, 0, edit rng)) }
+
+  // These are made of 1, 6, 8, 13 and 14 blocks.
+  for (start, end) in [(0, 256), (0, 365), (0, 255), (1, 365), (1, 255)] {
+    errors = runs.map(run => F64(run.estimate(start, end).total))
+    stated = runs[0].estimate(start, end).standard_error
+    expect mean(errors).abs() < 4.0 * stated / F64(runs.size).sqrt()
+    expect 0.88 < root_mean_square(errors) / stated < 1.12
+  }
+}
+
 // If two blocks shared their noise, subtracting one from the other would cancel it.
 test "blocks that close together get separate noise" {
   plan = Plan { periods: 4, cap: 1, epsilon: 1 }
