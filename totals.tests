@@ -1,3 +1,4 @@
+import codec
 import random
 
 const week = Plan { periods: 7, cap: 5, epsilon: 1 }
@@ -178,6 +179,40 @@ test "a restored run has the same answers, and remembers each cap" {
   expect run.estimate(0, 3) == original.estimate(0, 3)
   expect run.add("ann", 3, 9) == 2
   expect run.add("bo", 3, 9) == 3
+}
+
+// The first version wrote this for `run_in_progress`. Never write it again: if a new version can't
+// read it, users have to start over, with fresh caps and fresh noise on the same data.
+fn first_version_save() -> List<u8> {
+  hex = "835e59d970f0f281af996361306222066100838e0ecf57bea107051a40420f"
+    + "8497179627cf5732a36205026443616e6e0342626f0205630303031964700a"
+  codec.from_hex(hex) else panic("it's hex")
+}
+
+test "a save from the first version still has its answers, caps and open periods" {
+  var run = Run.restore(first_version_save()), rng = random.new(1)
+  expect run.plan == week and run.closed() == 3
+  ranges = [(0, 1), (1, 2), (2, 3), (0, 2), (1, 3)]
+  expect ranges.map(((start, end)) => run.estimate(start, end).total) == [-17, -3, 0, 6, -3]
+  expect run.estimate(0, 3).standard_error.to_fixed(6) == "29.994445"
+  expect run.add("ann", 3, 9) == 2
+  expect run.add("bo", 3, 9) == 3
+  run.close_until(7, edit rng)
+  expect [1, 3, 4, 5, 6].map(end => run.ledger.total_before(end)) == [3, 3, 8, 8, 10]
+}
+
+test "a save that can't be read or breaks the cap is refused, even with a good checksum" {
+  good = first_version_save()
+  body = good[..good.size - 4]
+  var saved = each(
+    List<u8>(),
+    copy body[..body.size - 1],
+    body.replace("ann\x03", "ann\x06"),  // Ann has spent 6 of 5.
+    body.replace("ann\x03", "ann\x20"),  // Ann has spent -1.
+  )
+
+  saved.put_be32(crc.crc32(0, saved))
+  expect Run.restore(saved) fails :damaged
 }
 
 test "a save that's cut short or has a wrong bit is refused" {
