@@ -158,17 +158,13 @@ proof fn level_moves_once(a: Run, b: Run, level: Int, end: Int) {
 
   if end > 0 {
     level_moves_once(a, b, level, end - 1)
-    remainder_steps(end, 1 << level)
+
+    // A block that ends here carries on from where the last one ended, in both runs.
     if end % (1 << level) == 0 {
       ranges_join(a, end - (1 << level), end)
       ranges_join(b, end - (1 << level), end)
     }
   }
-}
-
-proof fn remainder_steps(n: Int, step: Int) {
-  require n >= 1 and step >= 1
-  claim (n - 1) % step == if n % step == 0 { step - 1 } else { n % step - 1 }
 }
 
 proof fn ranges_join(run: Run, middle: Int, end: Int) {

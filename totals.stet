@@ -225,6 +225,7 @@ pub fn Run.restore(saved: [u8]) -> Run fails Refusal {
 fn Run.close_with(edit self, noises: [i128]) {
   require @closed() < @plan.periods and noises.size == blocks.top_level_at(@closed() + 1) + 1
   claim @closed() == (old self).closed() + 1
+  claim every period: Int { @counted_in(period) == (old self).counted_in(period) }
   claim every level, added in noises { @noise_in(Block { end: @closed(), level }) == added }
 
   @ledger.close_next()
