@@ -4,6 +4,10 @@
 - **How much privacy?** The spec asks for calibrated noise but names no guarantee. We give
   epsilon-differential privacy for all that one contributor does in the whole run, and the user
   chooses epsilon.
+- **May the guarantee have a tiny exception?** A draw gives up after 1,000 rounds, so that stuck bits
+  can't hang a close. Noise is therefore always under 1,000 times its scale, and strictly the
+  guarantee is (epsilon, delta), with a delta that's negligible unless epsilon is in the hundreds.
+  We keep the limit, since the only way to remove the exception is to risk that hang.
 - **What happens to a contribution that would pass the cap?** The part that fits is counted, and the
   rest is dropped. The cap is spent in the order of the calls, so heavy contributors count in early
   periods and not in late ones.

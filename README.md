@@ -67,7 +67,10 @@ what the cap dropped.
   older save, or starting a second run on the same data, spends epsilon again.
 
 ## What's proved
-These hold for any plan, any calls and any bits.
+These hold for any plan, any calls and any bits, as long as `random_bits` doesn't itself call this
+package. They say nothing of a call that panics or runs out of memory.
+
+**Totals and answers**
 - A contribution to an open period counts in that period, up to what's left of its contributor's
   cap. Leaving out all of one person's contributions changes the capped total of any range by no
   more than the cap.
@@ -75,20 +78,42 @@ These hold for any plan, any calls and any bits.
 - A range is answered exactly when it runs forward and all of its periods have closed. No period
   beyond the horizon can be added to, closed or asked about.
 - An answer is the capped total of just its own periods, plus the noise of the blocks that make it
-  up. Each block gets a draw of its own as it closes.
-- No period is in more blocks than the tree has levels.
+  up.
 - A refused `add` or `close` changes nothing, and restoring a save gives the same run.
 
-The laws about several calls are in proved.stet.
+**The noise**
+- Each block gets a draw of its own as it closes, at a scale of exactly cap × levels / epsilon.
+- That scale is enough. Leaving out one person changes the capped totals of all the blocks, added
+  together, by no more than epsilon × the scale.
+- Each word that the sampler reads is the latest that `random_bits` returned, unchanged.
+- The sampler takes each step of its algorithm exactly, at every scale, and never trims a value or
+  draws again because it's large. The earliest open period only fails to close if one of the
+  sampler's loops has run for 1,000 rounds.
+- The stated error is √(blocks in the range) × the figure for one draw. That figure is only tested.
+
+The laws about whole runs are in proved.stet, and the sampler's steps are in noise.stet.
 
 ## What's only tested, or checked at run time
-- **The privacy guarantee itself isn't proved here.** It follows from the rules above by the usual
-  argument (Dwork, Naor, Pitassi and Rothblum, 2010), if the noise has the right distribution and
-  scale. Tests compare the noise with its formula, and measure that the best attack on a small run
-  gains a factor of about e^epsilon. With fair bits, a draw gives up less than once in 2^500.
-- That the standard error matches the real error is measured over thousands of runs.
-- That a damaged save is refused is tested. Its checksum catches accidents, and not tampering.
-- Sums are checked for overflow at run time. No run that fits in memory can reach that check.
+- **The proofs stop short of probability, so the privacy guarantee itself isn't proved here.** That
+  the sampler's steps give discrete Laplace noise is from Canonne, Kamath and Steinke (2020), and
+  that such noise hides a person is the usual argument (Dwork, Naor, Pitassi and Rothblum, 2010).
+  Tests compare the noise with its formula, measure it early and late in a run of 65,536 periods,
+  and measure that the best attack on a small run gains a factor of about e^epsilon.
+- **The far tail** is tested with chosen bits, which lead draws to values of either sign out to
+  1,000 times the scale. A draw gives up rather than go further. By a calculation on paper, fair bits
+  make it give up less than once in 2^500. That's an exception to the e^epsilon bound, though a
+  negligible one unless epsilon is in the hundreds.
+- **That no word is used twice** is proved up to the last word of each `close`. A test of a long run
+  covers that one too.
+- **The standard error.** One draw's figure is compared with the distribution's, from tiny scales to
+  the largest. The count of blocks is compared with a separate count for every range of a year, and
+  the real error is measured over a thousand year-long runs and thousands of week-long ones.
+- **Saves.** Tests show that a save from the first version still restores, and that a damaged one is
+  refused. The checksum catches accidents, and not tampering.
+- **Misuse.** test/misuse.sh shows that the compiler won't let an importer copy or print a run, read
+  its ledger, change its plan or hand it ready-made noise.
+- Sums are checked for overflow at run time. No run that fits in memory can reach that check, unless
+  it's restored from a forged save.
 
 Memory grows with the contributors and the periods that are used, and not with the horizon. Ten
 million contributions from five million people over a million periods took about 10 seconds and
