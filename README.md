@@ -67,8 +67,8 @@ what the cap dropped.
   older save, or starting a second run on the same data, spends epsilon again.
 
 ## What's proved
-These hold for any plan, any calls and any bits, as long as `random_bits` doesn't itself call this
-package. They say nothing of a call that panics or runs out of memory.
+These hold for any plan, any calls and any bits. They say nothing of a call that panics or runs out
+of memory, and those about draws assume that `random_bits` doesn't itself close a run.
 
 **Totals and answers**
 - A contribution to an open period counts in that period, up to what's left of its contributor's
