@@ -31,6 +31,9 @@ pub fn top_level_at(end: Int) -> Level {
   claim 1 << result <= end
   claim end % (1 << result) == 0
 
+  // No longer block starts at a multiple of its length.
+  claim (end >> result) % 2 == 1
+
   end.trailing_zeros()
 }
 
@@ -48,6 +51,11 @@ pub fn last_block(start: Int, end: Int) -> Block {
 pub fn cover(start: Int, end: Int) -> List<Block> {
   require 0 <= start <= end
   claim result == covering(start, end)
+
+  // That's two for each level that an Int has room for.
+  claim result.size <= 126 by {
+    if start < end { few_blocks(start, end) }
+  }
 
   var blocks = List<Block>(), at = end
   while at > start {
@@ -71,6 +79,39 @@ pub spec fn covering(start: Int, end: Int) -> [Block] {
   if not (0 <= start < end <= Int.max_value()) { return [] }
   block = last_block(start, end)
   [block] + covering(start, block.start())
+}
+
+// Going back from `end`, the blocks get longer until one wouldn't fit, and then they get shorter.
+proof fn few_blocks(start: Int, end: Int) {
+  require 0 <= start < end <= Int.max_value()
+  decreases end - start
+  claim covering(start, end).size
+    <= if 1 << top_level_at(end) <= end - start {
+      126 - top_level_at(end)
+    } else {
+      (end - start).bit_width()
+    }
+
+  block = last_block(start, end)
+  if start < block.start() {
+    few_blocks(start, block.start())
+    next_top_level(end, block.level)
+    width_drops(end - start)
+  }
+}
+
+proof fn next_top_level(end: Int, level: Level) {
+  require 1 <= end <= Int.max_value() and level <= top_level_at(end) and 1 << level < end
+  claim if level < top_level_at(end) { top_level_at(end - (1 << level)) == level }
+  claim if level == top_level_at(end) { top_level_at(end - (1 << level)) > level }
+
+  prove if level < end.trailing_zeros() { (end - (1 << level)).trailing_zeros() == level } by bits
+  prove if level == end.trailing_zeros() { (end - (1 << level)).trailing_zeros() > level } by bits
+}
+
+proof fn width_drops(length: Int) {
+  require 1 <= length <= Int.max_value()
+  claim (length - (1 << (length.bit_width() - 1))).bit_width() < length.bit_width()
 }
 
 // The noise is scaled by the count of levels, so it would be too small if a period were in more
