@@ -240,3 +240,59 @@ test "a save whose parts disagree is refused, even with a good checksum" {
   saved.put_be32(crc.crc32(0, saved))
   expect Run.restore(saved) fails :damaged
 }
+
+// These have the layout of a save, and none of its rules.
+data LooseLedger {
+  cap: Int = 5,
+  spent: Map<Text, Int> = Map.of_pairs([("ann", 3), ("bo", 2)]),
+  open: Map<Int, i128> = Map.of_pairs([(5, i128(2))]),
+  running: List<i128> = [3, 3, 3],
+}
+
+data LooseTree { rows: List<List<i128>> = [[-17], [-3, 6], [1]] }
+
+data LooseRun is Bytes {
+  plan: Plan = week,
+  ledger: LooseLedger = LooseLedger {},
+  tree: LooseTree = LooseTree {},
+}
+
+fn LooseRun.save(self) -> List<u8> {
+  var saved = bytes.encode(self)
+  saved.put_be32(crc.crc32(0, saved))
+  saved
+}
+
+fn with_open(totals: [i128]) -> LooseLedger {
+  LooseLedger {
+    open: Map.of_pairs(List.filled_by(totals.size, index => (3 + index, totals[index]))),
+  }
+}
+
+test "a save that's written by hand restores if its numbers agree" {
+  ledger = each(LooseLedger {}, with_open([1, 1]), LooseLedger { running: [0, 1, 3] })
+  expect Run.restore(LooseRun { ledger }.save()).estimate(0, 3).total == 7
+}
+
+test "a save with a noisy total that's too large to add up is refused" {
+  rows: List<List<i128>> =
+    each([[0], [0, i128.max_value()], [1]], [[0], [0, -1], [i128.min_value()]])
+
+  expect Run.restore(LooseRun { tree: LooseTree { rows } }.save()) fails :damaged
+}
+
+test "a save with exact totals that no contributions could give is refused" {
+  most = i128.max_value()
+  ledger = each(
+    with_open([most]),           // The next `add` or `close` would overflow.
+    with_open([most, most, 4]),  // These wrap round to the 2 that's right.
+    with_open([-1, 3]),
+    with_open([]),                 // Bo's contribution is lost.
+    LooseLedger { spent: Map() },  // Everyone would get their cap again.
+    LooseLedger { running: [i128.min_value(), 3, 3] },
+    LooseLedger { running: [most, 3, 3] },
+    LooseLedger { running: [3, 3, most] },
+  )
+
+  expect Run.restore(LooseRun { ledger }.save()) fails :damaged
+}
