@@ -5,7 +5,7 @@
 //     level 1   [0   1] [2   3] [4   5]
 //     level 0   [0] [1] [2] [3] [4] [5] [6]
 
-must only panic explicitly
+must not panic
 
 pub type Level = Int where 0 <= it <= 62
 

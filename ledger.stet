@@ -3,7 +3,7 @@
 
 import bytes { Bytes }
 
-must only panic explicitly
+must not panic
 
 // The most that one contributor can add, over all periods together.
 pub type Cap = Int where it >= 1

@@ -5,7 +5,7 @@
 // (2020). It uses only integers, since rounding a float leaves gaps in the distribution, and those
 // can give the true total away.
 
-must only panic explicitly
+must not panic
 
 // Each loop below gives up after this many rounds, so that a stuck source of bits can't hang its
 // caller. With fair bits, the chance of that is under 2^-500 for each draw.

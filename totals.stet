@@ -13,7 +13,7 @@ import ./ledger { Ledger }
 import ./noise
 import ./tree { Tree }
 
-must only panic explicitly
+must not panic
 
 pub type Periods = Int where it >= 1
 pub type Cap = ledger.Cap

@@ -5,7 +5,7 @@ import bytes { Bytes }
 import ./blocks { Block }
 import ./ledger { add_totals }
 
-must only panic explicitly
+must not panic
 
 // Each closed period has a row, with the totals of the blocks that it completed, shortest first.
 pub type Tree { pub readonly rows: List<List<i128>> }
