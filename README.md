@@ -67,8 +67,9 @@ what the cap dropped.
   older save, or starting a second run on the same data, spends epsilon again.
 
 ## What's proved
-These hold for any plan, any calls and any bits. They say nothing of a call that panics or runs out
-of memory, and those about draws assume that `random_bits` doesn't itself close a run.
+These hold for any plan, any calls and any bits. They say nothing of a call that runs out of
+memory or whose `random_bits` panics, and those about draws assume that `random_bits` doesn't itself
+close a run.
 
 **Totals and answers**
 - A contribution to an open period counts in that period, up to what's left of its contributor's
@@ -80,6 +81,8 @@ of memory, and those about draws assume that `random_bits` doesn't itself close 
 - An answer is the capped total of just its own periods, plus the noise of the blocks that make it
   up.
 - A refused `add` or `close` changes nothing, and restoring a save gives the same run.
+- No call panics and no sum overflows, whatever bytes the run was restored from. A save is only
+  accepted if its exact totals add up to what its contributors have spent.
 
 **The noise**
 - Each block gets a draw of its own as it closes, at a scale of exactly cap × levels / epsilon.
@@ -93,7 +96,7 @@ of memory, and those about draws assume that `random_bits` doesn't itself close 
 
 The laws about whole runs are in proved.stet, and the sampler's steps are in noise.stet.
 
-## What's only tested, or checked at run time
+## What's only tested
 - **The proofs stop short of probability, so the privacy guarantee itself isn't proved here.** That
   the sampler's steps give discrete Laplace noise is from Canonne, Kamath and Steinke (2020), and
   that such noise hides a person is the usual argument (Dwork, Naor, Pitassi and Rothblum, 2010).
@@ -109,11 +112,10 @@ The laws about whole runs are in proved.stet, and the sampler's steps are in noi
   the largest. The count of blocks is compared with a separate count for every range of a year, and
   the real error is measured over a thousand year-long runs and thousands of week-long ones.
 - **Saves.** Tests show that a save from the first version still restores, and that a damaged one is
-  refused. The checksum catches accidents, and not tampering.
+  refused. The checksum catches accidents, and not tampering: a forged save whose numbers agree is
+  accepted.
 - **Misuse.** test/misuse.sh shows that the compiler won't let an importer copy or print a run, read
   its ledger, change its plan or hand it ready-made noise.
-- Sums are checked for overflow at run time. No run that fits in memory can reach that check, unless
-  it's restored from a forged save.
 
 Memory grows with the contributors and the periods that are used, and not with the horizon. Ten
 million contributions from five million people over a million periods took about 10 seconds and

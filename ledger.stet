@@ -8,7 +8,10 @@ must not panic
 // The most that one contributor can add, over all periods together.
 pub type Cap = Int where it >= 1
 
-// Totals are i128s, which have room for the largest cap from every contributor that fits in memory.
+// There's room here for the largest cap from every contributor that fits in memory.
+pub type Total = i128 where 0 <= it <= 1 << 119
+
+// A save is refused unless its ledger meets these claims.
 pub type Ledger {
   pub readonly cap: Cap,
   spent: Map<Text, Int>,
@@ -18,6 +21,9 @@ pub type Ledger {
   running: List<i128>,
 }
   claim every _, amount in @spent { 0 <= amount <= @cap }
+  claim @running.is_sorted() and every total in @running { total >= 0 }
+  // The totals hold just what the contributors have spent.
+  claim adds_up(@running.last() else 0, @open.values(), @spent.values())
 
 pub Ledger is Bytes
 
@@ -44,10 +50,11 @@ pub fn Ledger.total_before(self, end: Int) -> i128 {
 }
 
 // Returns the total of the periods from `start` up to but not including `end`.
-pub fn Ledger.total(self, start: Int, end: Int) -> i128 {
+pub fn Ledger.total(self, start: Int, end: Int) -> Total {
   require 0 <= start <= end <= @closed()
 
-  @total_before(end).checked_sub(@total_before(start)) else panic("totals are never negative")
+  proof totals_fit(self)
+  @total_before(end) - @total_before(start)
 }
 
 // Counts as much of `amount` as the contributor has left, and returns how much that was.
@@ -66,11 +73,13 @@ pub fn Ledger.add(edit self, contributor: Str, period: Int, amount: Int) -> Int 
 
   claim @cap == old @cap and @running == old @running
 
+  proof totals_fit(self)
   spent = @spent_by(contributor)
   counted = min(amount, @cap - spent)
   if counted > 0 {
+    total = @open_total(period)
     @spent[contributor] = spent + counted
-    @open[period] = add_totals(@open_total(period), counted)
+    @open[period] = total + counted
   }
 
   counted
@@ -89,14 +98,30 @@ pub fn Ledger.close_next(edit self) {
 
   claim @cap == old @cap and identical(@spent, old @spent)
 
+  proof totals_fit(self)
+  earlier = @total_before(@closed())
   total = @open.swap_remove(@closed()) else 0
-  @running.push(add_totals(@total_before(@closed()), total))
+  @running.push(earlier + total)
 }
 
-pub fn add_totals(a: i128, b: i128) -> i128 {
-  claim result == a + b
+// It subtracts, since the totals in a forged save could be too large to add.
+fn adds_up(closed: i128, open: [i128], spent: [Int]) -> Bool {
+  claim result
+    == (closed >= 0 and open.all(total => total >= 0) and closed + open.sum() == spent.sum())
 
-  a.checked_add(b) else panic("no run has enough contributors or noise to fill an i128")
+  var left: i128 = 0
+  for amount in spent { left += amount }
+  if not (0 <= closed <= left) { return false }
+
+  left -= closed
+  for at, total in open {
+    invariant left == spent.sum() - closed - open[..at].sum() and left >= 0
+
+    if not (0 <= total <= left) { return false }
+    left -= total
+  }
+
+  left == 0
 }
 
 // What has been counted in one period, whether it's open or closed.
@@ -107,4 +132,16 @@ pub spec fn Ledger.counted_in(self, period: Int) -> Int {
   } else {
     @open_total(period)
   }
+}
+
+// A Map has 2^56 contributors at most, and each has spent less than 2^63.
+proof fn totals_fit(ledger: Ledger) {
+  claim every total in ledger.running { total <= 1 << 119 }
+  claim every _, total in ledger.open { total <= 1 << 119 }
+
+  sum_bounds(ledger.spent.values(), amount => amount, 0, 1 << 63)
+  prove ledger.spent.values().sum() <= 1 << 119
+  prove ledger.open.values().sum() >= 0
+  prove (ledger.running.last() else 0) >= 0
+  prove ledger.open.values().sum() <= 1 << 119
 }

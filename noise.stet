@@ -14,6 +14,9 @@ const max_rounds = 1000
 // There's room here for any cap, times any count of levels, times a million.
 pub type Term = i128 where 1 <= it <= 1 << 90
 
+// A draw is under `max_rounds` times the largest scale.
+pub type Noise = i128 where -(1 << 100) <= it <= 1 << 100
+
 pub data Scale { numerator: Term, denominator: Term }
 
 pub data NotRandom {}
@@ -27,7 +30,7 @@ pub fn Scale.standard_deviation(self) -> F64 {
 
 // `random_bits` can't fail. If it could, a caller would try again, and that would favor the short
 // draws, which are the ones with little noise.
-pub fn draw(scale: Scale, random_bits: fn() -> u64) -> i128 fails NotRandom {
+pub fn draw(scale: Scale, random_bits: fn() -> u64) -> Noise fails NotRandom {
   // The first value that comes up is the one that's returned, however large it is.
   claim before try_draw(tried, _) { tried == scale and not try_draw returned some(_) }
   claim if succeeds { last try_draw returned some(value) and result == value }
@@ -41,7 +44,7 @@ pub fn draw(scale: Scale, random_bits: fn() -> u64) -> i128 fails NotRandom {
 }
 
 // Returns none if the draw has to start again.
-fn try_draw(scale: Scale, random_bits: fn() -> u64) -> i128? fails NotRandom {
+fn try_draw(scale: Scale, random_bits: fn() -> u64) -> Noise? fails NotRandom {
   // Nothing limits the size. If anything did, the answers past that limit could only come about
   // with a given person in the data.
   claim if succeeds {

@@ -143,7 +143,7 @@ pub fn Run.close(edit self, period: Int, random_bits: fn() -> u64) fails Refusal
 
   // The noise is drawn first, so that a failure changes nothing.
   scale = @plan.noise_scale()
-  var noises = List<i128>()
+  var noises = List<noise.Noise>()
   for _ in 0..=blocks.top_level_at(period + 1) {
     invariant noise.draw.calls.size == noises.size
     invariant every level, call in noise.draw.calls { call.result == noises[level] }
@@ -222,7 +222,7 @@ pub fn Run.restore(saved: [u8]) -> Run fails Refusal {
 }
 
 // Takes the noise for each block that ends with the earliest open period, shortest first.
-fn Run.close_with(edit self, noises: [i128]) {
+fn Run.close_with(edit self, noises: [noise.Noise]) {
   require @closed() < @plan.periods and noises.size == blocks.top_level_at(@closed() + 1) + 1
   claim @closed() == (old self).closed() + 1
   claim every period: Int { @counted_in(period) == (old self).counted_in(period) }
@@ -233,7 +233,7 @@ fn Run.close_with(edit self, noises: [i128]) {
   var row = List<i128>()
   for level, block_noise in noises {
     exact = @ledger.total(Block { end, level }.start(), end)
-    row.push(ledger.add_totals(exact, block_noise))
+    row.push(exact + block_noise)
   }
 
   @tree.push(row)

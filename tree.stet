@@ -3,13 +3,13 @@
 
 import bytes { Bytes }
 import ./blocks { Block }
-import ./ledger { add_totals }
 
 must not panic
 
 // Each closed period has a row, with the totals of the blocks that it completed, shortest first.
 pub type Tree { pub readonly rows: List<List<i128>> }
   claim every period, row in @rows { row.size == blocks.top_level_at(period + 1) + 1 }
+  claim every row in @rows { is_in_range(row) }
 
 pub Tree is Bytes
 
@@ -21,6 +21,7 @@ pub fn Tree.new() -> Tree {
 
 pub fn Tree.push(edit self, take row: List<i128>) {
   require row.size == blocks.top_level_at(@rows.size + 1) + 1
+  require is_in_range(row)
   claim @rows == old @rows + [old row]
 
   @rows.push(row)
@@ -32,12 +33,17 @@ pub fn Tree.total(self, start: Int, end: Int) -> i128 {
   claim result == @sum_of(blocks.covering(start, end))
 
   var total: i128 = 0
-  for block in blocks.cover(start, end) {
-    total = add_totals(total, @rows[block.end - 1][block.level])
+  for count, block in blocks.cover(start, end) {
+    invariant -count * (1 << 120) <= total <= count * (1 << 120)
+
+    total += @rows[block.end - 1][block.level]
   }
 
   total
 }
+
+// Any exact total plus any noise is in this range, and the sum of 126 such blocks fits in an i128.
+fn is_in_range(row: [i128]) -> Bool { row.all(total => -(1 << 120) <= total <= 1 << 120) }
 
 pub spec fn Tree.value_of(self, block: Block) -> Int {
   @rows.get(block.end - 1)?.get(block.level) else 0
