@@ -88,7 +88,7 @@ close a run.
 - Each block gets a draw of its own as it closes, at a scale of exactly cap × levels / epsilon.
 - That scale is enough. Leaving out one person changes the capped totals of all the blocks, added
   together, by no more than epsilon × the scale.
-- Each word that the sampler reads is the latest that `random_bits` returned, unchanged.
+- Each word that the sampler reads comes from a call of `random_bits` of its own, unchanged.
 - The sampler takes each step of its algorithm exactly, at every scale, and never trims a value or
   draws again because it's large. The earliest open period only fails to close if one of the
   sampler's loops has run for 1,000 rounds.
@@ -106,8 +106,6 @@ The laws about whole runs are in proved.stet, and the sampler's steps are in noi
   1,000 times the scale. A draw gives up rather than go further. By a calculation on paper, fair bits
   make it give up less than once in 2^500. That's an exception to the e^epsilon bound, though a
   negligible one unless epsilon is in the hundreds.
-- **That no word is used twice** is proved up to the last word of each `close`. A test of a long run
-  covers that one too.
 - **The standard error.** One draw's figure is compared with the distribution's, from tiny scales to
   the largest. The count of blocks is compared with a separate count for every range of a year, and
   the real error is measured over a thousand year-long runs and thousands of week-long ones.

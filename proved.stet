@@ -97,11 +97,11 @@ pub fn ask_twice(edit run: Run, calls: [Call], start: Int, end: Int) -> ProofOnl
   proof_only(identical(first, second))
 }
 
-// In any period, each word that the sampler reads is the caller's latest, unchanged. And before
-// each read, the caller has been asked for as many words as have been read.
+// In any period, each word that the sampler reads is the caller's latest, unchanged. And the
+// caller is asked once for each, so no word is used twice or passed over.
 pub fn close_with_callers_bits(edit run: Run, period: Int) fails Refusal {
-  claim before noise.next_word(_) { noise.next_word.calls.size == random_bits.calls.size }
   claim before noise.note_word(word) { last random_bits returned (word) }
+  claim before noise.note_word(_) { random_bits.calls.size == noise.next_word.calls.size + 1 }
 
   run.close(period, random_bits)
 }
