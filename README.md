@@ -78,6 +78,8 @@ close a run.
 - Once a range has been answered, it gives the same answer after any further `add` and `close` calls.
 - A range is answered exactly when it runs forward and all of its periods have closed. No period
   beyond the horizon can be added to, closed or asked about.
+- Apart from `:not_random`, the reason why `add`, `close` or `estimate` is refused depends only on
+  its numbers, the horizon and how many periods have closed, and never on earlier contributions.
 - An answer is the capped total of just its own periods, plus the noise of the blocks that make it
   up.
 - A refused `add` or `close` changes nothing, and restoring a save gives the same run.

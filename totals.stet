@@ -87,6 +87,11 @@ pub fn Run.closed(self) -> Int { @tree.rows.size }
 // how much that was. The result depends on what they added before, so it's as private as that is.
 pub fn Run.add(edit self, contributor: Str, period: Int, amount: Int = 1) -> Int fails Refusal {
   claim succeeds == (@closed() <= period < @plan.periods and amount >= 0)
+  claim (fails :negative_period) == (period < 0)
+    and (fails :already_closed) == (0 <= period < @closed())
+    and (fails :negative_amount) == (@closed() <= period < @plan.periods and amount < 0)
+    and (fails :beyond_horizon) == (period >= @plan.periods)
+
   claim if fails { identical(self, old self) }
   claim if succeeds {
     result == min(amount, @plan.cap - (old self).spent_by(contributor))
@@ -119,6 +124,10 @@ pub fn Run.close(edit self, period: Int, random_bits: fn() -> u64) fails Refusal
   }
 
   claim if period == (old self).closed() < @plan.periods { succeeds or fails :not_random }
+  claim (fails :negative_period) == (period < 0)
+    and (fails :already_closed) == (0 <= period < (old self).closed())
+    and (fails :earlier_period_open) == ((old self).closed() < period < @plan.periods)
+    and (fails :beyond_horizon) == (period >= @plan.periods)
 
   claim if fails { identical(self, old self) }
   claim every contributor: Text { @spent_by(contributor) == (old self).spent_by(contributor) }
@@ -158,6 +167,13 @@ pub fn Run.close(edit self, period: Int, random_bits: fn() -> u64) fails Refusal
 // to be closed.
 pub fn Run.estimate(self, start: Int, end: Int) -> Estimate fails Refusal {
   claim succeeds == (0 <= start <= end <= @closed())
+
+  // A refusal has no noise, so its reason mustn't depend on the contributions.
+  claim (fails :backward_range) == (start > end)
+    and (fails :negative_period) == (start <= end and start < 0)
+    and (fails :still_open) == (0 <= start <= end and @closed() < end <= @plan.periods)
+    and (fails :beyond_horizon) == (0 <= start <= end and end > @plan.periods)
+
   claim if succeeds { result.total == @noisy_over(start, end) }
   claim if succeeds {
     result.total == @counted_over(start, end) + @noise_over(start, end)

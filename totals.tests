@@ -22,6 +22,8 @@ test "with next to no noise, an answer is the capped total" {
 
 test "a period that's open isn't revealed" {
   var run = Run.new(week), rng = random.new(1)
+  amount = each(0, 1)
+  for period in 0..7 { _ = run.add("person {period}", period, amount) }
   expect run.estimate(0, 1) fails :still_open
   run.close_until(3, edit rng)
   expect run.estimate(0, 3) succeeds
@@ -47,6 +49,20 @@ fn refusal_of(call: fn() fails Refusal) -> Refusal? {
   none
 }
 
+test "each refusal says what was wrong" {
+  expect Refusal.all.map(refusal => "{refusal.name}: {refusal}") == [
+    "negative_period: periods are numbered from 0",
+    "beyond_horizon: the period is beyond the run's horizon",
+    "already_closed: the period has already closed",
+    "still_open: the range includes a period that's still open",
+    "earlier_period_open: an earlier period has to close first",
+    "backward_range: the range ends before it starts",
+    "negative_amount: a contribution can't be negative",
+    "not_random: the bits that were supplied aren't random",
+    "damaged: the bytes aren't a saved run, or have been damaged",
+  ]
+}
+
 test "a range has to run forward, inside the run" {
   var run = Run.new(week), rng = random.new(1)
   run.close_until(7, edit rng)
@@ -57,7 +73,7 @@ test "a range has to run forward, inside the run" {
 
 test "periods close once, in order" {
   var run = Run.new(week), rng = random.new(1)
-  expect run.close(1, () => rng.next()) fails :earlier_period_open
+  expect run.close(each(1, 6), () => rng.next()) fails :earlier_period_open
   run.close(0, () => rng.next())
   expect run.close(0, () => rng.next()) fails :already_closed
   expect run.closed() == 1
