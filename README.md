@@ -76,6 +76,7 @@ close a run.
   cap. Leaving out all of one person's contributions changes the capped total of any range by no
   more than the cap.
 - Once a range has been answered, it gives the same answer after any further `add` and `close` calls.
+  No call that edits a run changes its plan or a closed block, or gives anyone back some of the cap.
 - A range is answered exactly when it runs forward and all of its periods have closed. No period
   beyond the horizon can be added to, closed or asked about.
 - Apart from `:not_random`, the reason why `add`, `close` or `estimate` is refused depends only on

@@ -69,6 +69,13 @@ Refusal is Shown {
 pub unique type Run { pub readonly plan: Plan, ledger: Ledger, tree: Tree }
   claim @ledger.cap == @plan.cap
   claim @tree.rows.size == @ledger.closed() <= @plan.periods
+  // No method, even one that's added later, changes the plan or an answer, or gives back any cap.
+  claim every pub method {
+    @plan == old @plan
+      and @closed() >= (old self).closed()
+      and @tree.rows[..(old self).closed()] == old @tree.rows
+      and every contributor: Text { @spent_by(contributor) >= (old self).spent_by(contributor) }
+  }
 
 data SavedRun is Bytes { plan: Plan, ledger: Ledger, tree: Tree }
 
