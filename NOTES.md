@@ -4,6 +4,17 @@
 - **How much privacy?** The spec asks for calibrated noise but names no guarantee. We give
   epsilon-differential privacy for all that one contributor does in the whole run, and the user
   chooses epsilon.
+- **Should a very large epsilon be refused?** We accept any, though a large one hides nothing, and
+  from 1,000 × cap × levels the noise is always 0. The alternative is a ceiling that you choose.
+- **Should a close refuse bits that repeat one word?** We trust the caller's bits. If `random_bits`
+  returns the same word all through a close, that close succeeds about 58% of the time, and blocks
+  that share its noise give exact totals away. The alternative is to fail with `:not_random` when
+  all of a close's words are equal. That would catch this slip, but not a fixed seed.
+- **Can an observer time a close?** We assume not. A draw that's three scales out reads over twice
+  as many words as a small one, so the time hints at the noise. The alternative is a sampler that
+  takes constant time, and needs far more bits.
+- **Does a save have to resist tampering?** We assume that it's stored as safely as the raw data.
+  Whoever can write it can change the answers. The alternative is to sign it with the caller's key.
 - **May the guarantee have a tiny exception?** A draw gives up after 1,000 rounds, so that stuck bits
   can't hang a close. Noise is therefore always under 1,000 times its scale, and strictly the
   guarantee is (epsilon, delta), with a delta that's negligible unless epsilon is in the hundreds.
@@ -19,7 +30,8 @@
 2. Asking about the same range always gives exactly the same answer.
 3. Open periods are never revealed.
 4. Periods beyond the declared horizon are refused.
-5. Every published number has enough noise to hide whether one person took part.
+5. Every published number has enough noise to hide whether one person took part, as far as the
+   plan's epsilon asks.
 6. An answer is the capped total of just the periods that were asked for, plus noise of the size
    that it states.
 

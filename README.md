@@ -51,14 +51,20 @@ A call that's refused fails with a `Refusal`, such as `:still_open` or `:beyond_
 nothing.
 
 **The error.** Each block's noise is discrete Laplace, with a scale of cap × levels / epsilon, where
-levels is 1 + ⌊log₂ periods⌋. The standard error is about 1.4 × that scale × √(blocks in the
-range), and an answer is rarely more than three of those from the capped total. It doesn't cover
-what the cap dropped.
+levels is 1 + ⌊log₂ periods⌋. At a scale of 1 or more, the standard error is about 1.4 × that
+scale × √(blocks in the range), and up to 3 answers in 100 are more than three of those from the
+capped total. At a smaller scale it can be 1 in 10. The error doesn't cover what the cap dropped.
 
 ## What you have to do
 - **Supply secret, fresh bits,** as the example does. Anyone who can guess them can subtract the
   noise, so don't use the `random` package or a fixed seed. The package can't tell whether bits are
   random. It only fails with `:not_random` where stuck bits would otherwise hang it.
+- **Draw a new word in each call of `random_bits`, and never run out.** With one word for a whole
+  close, as in `() => word`, the close often succeeds, and two answers then give an exact total
+  away. A block takes some 20 words, but larger noise takes more, so a fixed supply would favor the
+  draws with little noise.
+- **Keep epsilon small.** Any value above 0 is accepted. Once epsilon is 5 × cap × levels, 98 blocks
+  in 100 have no noise at all.
 - **Give each person one key.** Keys are compared byte for byte, and each has its own cap.
 - **Publish only estimates.** What `add` returns, what `save` returns and how long `add` and `close`
   take aren't protected. Close periods on a schedule that doesn't depend on the data.

@@ -119,7 +119,7 @@ test "a number past the last whole multiple is drawn again" {
   expect below(3, () => words.pop() else panic("four words are enough")) == 2
 }
 
-test "a stuck source fails, and doesn't hang" {
+test "a source that's stuck at all zeros or all ones fails, and doesn't hang" {
   word = each(u64(0), u64.max_value())
   expect draw(Scale { numerator: 7, denominator: 3 }, () => word) fails NotRandom {}
 }
