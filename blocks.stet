@@ -96,7 +96,6 @@ proof fn few_blocks(start: Int, end: Int) {
   if start < block.start() {
     few_blocks(start, block.start())
     next_top_level(end, block.level)
-    width_drops(end - start)
   }
 }
 
@@ -107,11 +106,6 @@ proof fn next_top_level(end: Int, level: Level) {
 
   prove if level < end.trailing_zeros() { (end - (1 << level)).trailing_zeros() == level } by bits
   prove if level == end.trailing_zeros() { (end - (1 << level)).trailing_zeros() > level } by bits
-}
-
-proof fn width_drops(length: Int) {
-  require 1 <= length <= Int.max_value()
-  claim (length - (1 << (length.bit_width() - 1))).bit_width() < length.bit_width()
 }
 
 // The noise is scaled by the count of levels, so it would be too small if a period were in more

@@ -140,8 +140,4 @@ proof fn totals_fit(ledger: Ledger) {
   claim every _, total in ledger.open { total <= 1 << 119 }
 
   sum_bounds(ledger.spent.values(), amount => amount, 0, 1 << 63)
-  prove ledger.spent.values().sum() <= 1 << 119
-  prove ledger.open.values().sum() >= 0
-  prove (ledger.running.last() else 0) >= 0
-  prove ledger.open.values().sum() <= 1 << 119
 }
