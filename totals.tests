@@ -2,6 +2,7 @@ import codec
 import random
 
 const week = Plan { periods: 7, cap: 5, epsilon: 1 }
+const year = Plan { periods: 365, cap: 5, epsilon: 1 }
 
 fn Run.close_until(edit self, end: Int, edit rng: random.Rng) {
   for period in @closed()..end { @close(period, () => rng.next()) }
@@ -95,6 +96,38 @@ test "a period stays open if its bits are stuck" {
   expect run.close(0, () => rng.next()) succeeds
 }
 
+test "a close whose bits repeat one word is refused, and changes nothing" {
+  var run = Run.new(year), rng = random.new(1)
+  for person in 0..7 { _ = run.add("person {person}", 0) }
+  run.close_until(1, edit rng)
+  saved = run.save()
+  expect run.close(1, () => 12345) fails :not_random
+  expect run.closed() == 1 and run.save() == saved
+  expect run.estimate(0, 2) fails :still_open
+  expect run.close(1, () => rng.next()) succeeds
+}
+
+test "one word is refused even if the close completes only one block" {
+  var run = Run.new(year)
+  expect run.close(0, () => 7) fails :not_random
+}
+
+test "the other refusals come before the one for a repeated word" {
+  var run = Run.new(year), rng = random.new(1)
+  run.close_until(1, edit rng)
+  expect run.close(0, () => 12345) fails :already_closed
+  expect run.close(2, () => 12345) fails :earlier_period_open
+  expect run.close(365, () => 12345) fails :beyond_horizon
+}
+
+test "one word that differs is enough, wherever it comes" {
+  words: List<u64> = each([1, 1, 1, 1, 1, 1, 1, 1, 0], [0, 0, 0, 0, 0, 0, 0, 1, 0])
+  var run = Run.new(Plan { periods: 1, cap: 1, epsilon: 1 }), left = words.reversed()
+  _ = run.add("ann", 0)
+  run.close(0, () => left.pop() else panic("nine words are enough"))
+  expect left.is_empty() and run.estimate(0, 1).total == 1
+}
+
 test "a plan's numbers from outside can be checked" {
   expect Periods.of(0) is none and Cap.of(-1) is none and Epsilon.of(0) is none
   expect Periods.of(1) == 1 and Cap.of(1) == 1
@@ -166,7 +199,6 @@ fn expect_stated_error(plan: Plan, start: Int, end: Int) {
 }
 
 test "the standard error counts every block, in each range of a year" {
-  year = Plan { periods: 365, cap: 5, epsilon: 1 }
   expect year.standard_error(0, 1).to_fixed(2) == "63.64"
   for end in 0..=365 {
     for start in 0..=end { expect_stated_error(year, start, end) }
