@@ -201,5 +201,11 @@ fn next_word(random_bits: fn() -> u64) -> u64 {
   word
 }
 
-// Does nothing. A law in proved.stet names this call, to see each word as it's read.
+// Does nothing. Claims name this call, to see each word as it's read.
 fn note_word(_word: u64) {}
+
+pub spec fn words_differed() -> Bool {
+  any note_word(one) returned _ {
+    any note_word(other) returned _ { one != other }
+  }
+}

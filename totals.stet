@@ -76,6 +76,10 @@ pub unique type Run { pub readonly plan: Plan, ledger: Ledger, tree: Tree }
       and @tree.rows[..(old self).closed()] == old @tree.rows
       and every contributor: Text { @spent_by(contributor) >= (old self).spent_by(contributor) }
   }
+  // Nor does one close a period on bits that repeat one word.
+  claim every pub method {
+    if @closed() > (old self).closed() { noise.words_differed() }
+  }
 
 data SavedRun is Bytes { plan: Plan, ledger: Ledger, tree: Tree }
 

@@ -112,6 +112,18 @@ test "one word is refused even if the close completes only one block" {
   expect run.close(0, () => 7) fails :not_random
 }
 
+type EarlyPeriod = Int where 0 <= it <= 32
+
+test "no word closes a period by itself, in any plan" (plan: Plan, early: EarlyPeriod, word: u64) {
+  var run = Run.new(plan), rng = random.new(1)
+  period = min(early, plan.periods - 1)
+  _ = run.add("ann", period)
+  run.close_until(period, edit rng)
+  saved = run.save()
+  expect run.close(period, () => word) fails :not_random
+  expect run.save() == saved
+}
+
 test "the other refusals come before the one for a repeated word" {
   var run = Run.new(year), rng = random.new(1)
   run.close_until(1, edit rng)
