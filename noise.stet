@@ -194,7 +194,7 @@ fn is_heads(random_bits: fn() -> u64) -> Bool {
 
 // Every word is read here, since a claim can't name the calls of a function parameter.
 fn next_word(random_bits: fn() -> u64) -> u64 {
-  claim last note_word(noted) returned _ and result == noted
+  claim note_word.calls.size == 1 and last note_word(noted) returned _ and result == noted
 
   word = random_bits()
   note_word(word)

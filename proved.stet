@@ -101,7 +101,15 @@ pub fn ask_twice(edit run: Run, calls: [Call], start: Int, end: Int) -> ProofOnl
 // caller is asked once for each, so no word is used twice or passed over.
 pub fn close_with_callers_bits(edit run: Run, period: Int) fails Refusal {
   claim before noise.note_word(word) { last random_bits returned (word) }
-  claim before noise.note_word(_) { random_bits.calls.size == noise.next_word.calls.size + 1 }
+  claim before noise.note_word(_) {
+    after noise.note_word returned _ { random_bits called }
+  }
+
+  claim before random_bits {
+    after random_bits returned _ { noise.note_word called }
+  }
+
+  claim never uses noise.note_word except [noise.next_word]
 
   run.close(period, random_bits)
 }
