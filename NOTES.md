@@ -6,10 +6,6 @@
   chooses epsilon.
 - **Should a very large epsilon be refused?** We accept any, though a large one hides nothing, and
   from 1,000 × cap × levels the noise is always 0. The alternative is a ceiling that you choose.
-- **Should a close refuse bits that repeat one word?** We trust the caller's bits. If `random_bits`
-  returns the same word all through a close, that close succeeds about 58% of the time, and blocks
-  that share its noise give exact totals away. The alternative is to fail with `:not_random` when
-  all of a close's words are equal. That would catch this slip, but not a fixed seed.
 - **Can an observer time a close?** We assume not. A draw that's three scales out reads over twice
   as many words as a small one, so the time hints at the noise. The alternative is a sampler that
   takes constant time, and needs far more bits.
@@ -34,6 +30,9 @@
    plan's epsilon asks.
 6. An answer is the capped total of just the periods that were asked for, plus noise of the size
    that it states.
+7. No period ever closes on bits that repeat one word.
+8. Whether a close is refused never depends on anyone's contributions, and noise is never refused
+   for its size beyond the limit of 1,000 rounds.
 
 ## Other rules that a user would notice
 - A negative amount is refused, and an amount of 0 is accepted.

@@ -50,6 +50,12 @@ above 0, so check a number from outside with `Periods.of`, `Cap.of` or `Epsilon.
 A call that's refused fails with a `Refusal`, such as `:still_open` or `:beyond_horizon`, and changes
 nothing.
 
+**Bits that repeat one word are refused.** If every word that a close reads is the same, as with
+`() => word`, it fails with `:not_random`, and you can then close that period with proper bits. The
+other refusals come first. Any two words that differ are enough to pass this check. A close also
+fails with `:not_random` where stuck bits would otherwise hang it. By a calculation on paper, fair
+bits are refused, for either reason, in less than one close in 2^500.
+
 **The error.** Each block's noise is discrete Laplace, with a scale of cap × levels / epsilon, where
 levels is 1 + ⌊log₂ periods⌋. At a scale of 1 or more, the standard error is about 1.4 × that
 scale × √(blocks in the range), and up to 3 answers in 100 are more than three of those from the
@@ -58,11 +64,9 @@ capped total. At a smaller scale it can be 1 in 10. The error doesn't cover what
 ## What you have to do
 - **Supply secret, fresh bits,** as the example does. Anyone who can guess them can subtract the
   noise, so don't use the `random` package or a fixed seed. The package can't tell whether bits are
-  random. It only fails with `:not_random` where stuck bits would otherwise hang it.
-- **Draw a new word in each call of `random_bits`, and never run out.** With one word for a whole
-  close, as in `() => word`, the close often succeeds, and two answers then give an exact total
-  away. A block takes some 20 words, but larger noise takes more, so a fixed supply would favor the
-  draws with little noise.
+  random, and doesn't try to spot a fixed seed, a short cycle or words that an earlier close used.
+- **Draw a new word in each call of `random_bits`, and never run out.** A block takes some 20 words,
+  but larger noise takes more, so a fixed supply would favor the draws with little noise.
 - **Keep epsilon small.** Any value above 0 is accepted. Once epsilon is 5 × cap × levels, 98 blocks
   in 100 have no noise at all.
 - **Give each person one key.** Keys are compared byte for byte, and each has its own cap.
@@ -98,9 +102,11 @@ close a run.
 - That scale is enough. Leaving out one person changes the capped totals of all the blocks, added
   together, by no more than epsilon × the scale.
 - Each word that the sampler reads comes from a call of `random_bits` of its own, unchanged.
+- No method closes a period unless the sampler has read two words that differ.
 - The sampler takes each step of its algorithm exactly, at every scale, and never trims a value or
-  draws again because it's large. The earliest open period only fails to close if one of the
-  sampler's loops has run for 1,000 rounds.
+  draws again because it's large. The earliest open period fails to close exactly when one of the
+  sampler's loops gives up after 1,000 rounds, or all of its blocks were drawn from one repeated
+  word. The sampler is only given the plan's scale and the bits, so contributions play no part.
 - The stated error is √(blocks in the range) × the figure for one draw. That figure is only tested.
 
 The laws about whole runs are in proved.stet, and the sampler's steps are in noise.stet.
@@ -112,9 +118,11 @@ The laws about whole runs are in proved.stet, and the sampler's steps are in noi
   Tests compare the noise with its formula, measure it early and late in a run of 65,536 periods,
   and measure that the best attack on a small run gains a factor of about e^epsilon.
 - **The far tail** is tested with chosen bits, which lead draws to values of either sign out to
-  1,000 times the scale. A draw gives up rather than go further. By a calculation on paper, fair bits
-  make it give up less than once in 2^500. That's an exception to the e^epsilon bound, though a
-  negligible one unless epsilon is in the hundreds.
+  1,000 times the scale. A draw gives up after 1,000 rounds rather than go further. By a
+  calculation on paper, fair bits make a close give up less than once in 2^540. A close that doesn't
+  give up reads at least nine words, so fair ones are all the same at most once in 2^512. These
+  refusals are an exception to the e^epsilon bound, though a negligible one unless epsilon is in the
+  hundreds.
 - **The standard error.** One draw's figure is compared with the distribution's, from tiny scales to
   the largest. The count of blocks is compared with a separate count for every range of a year, and
   the real error is measured over a thousand year-long runs and thousands of week-long ones.

@@ -21,6 +21,11 @@ pub data Scale { numerator: Term, denominator: Term }
 
 pub data NotRandom {}
 
+// The least and the greatest of the words that some draws have read. It starts out empty.
+pub data WordRange { least: u64 = u64.max_value(), greatest: u64 = 0 }
+
+pub fn WordRange.has_different_words(self) -> Bool { @least < @greatest }
+
 // Returns the standard deviation of one draw. Floats are safe here, since this depends on no data.
 pub fn Scale.standard_deviation(self) -> F64 {
   // The variance is 2r / (1 - r)^2, where r is exp(-1 / scale). Written with sinh, it stays
@@ -30,21 +35,30 @@ pub fn Scale.standard_deviation(self) -> F64 {
 
 // `random_bits` can't fail. If it could, a caller would try again, and that would favor the short
 // draws, which are the ones with little noise.
-pub fn draw(scale: Scale, random_bits: fn() -> u64) -> Noise fails NotRandom {
+//
+// Each word that's read is added to `seen`, which has no effect on the draw.
+pub fn draw(scale: Scale, random_bits: fn() -> u64, edit seen: WordRange) -> Noise fails NotRandom {
+  claim is_widened(old seen, seen)
+
   // The first value that comes up is the one that's returned, however large it is.
   claim before try_draw(tried, _) { tried == scale and not try_draw returned some(_) }
   claim if succeeds { last try_draw returned some(value) and result == value }
   claim if fails { try_draw failed _ or try_draw.calls.size == 1000 }
 
   for _ in 0..max_rounds {
-    if try_draw(scale, random_bits) is some(value) { return value }
+    invariant is_widened(old seen, seen)
+
+    if try_draw(scale, random_bits, edit seen) is some(value) { return value }
   }
 
   fail NotRandom {}
 }
 
 // Returns none if the draw has to start again.
-fn try_draw(scale: Scale, random_bits: fn() -> u64) -> Noise? fails NotRandom {
+fn try_draw(scale: Scale, random_bits: fn() -> u64, edit seen: WordRange) -> Noise?
+    fails NotRandom {
+  claim is_widened(old seen, seen)
+
   // Nothing limits the size. If anything did, the answers past that limit could only come about
   // with a given person in the data.
   claim if succeeds {
@@ -66,11 +80,11 @@ fn try_draw(scale: Scale, random_bits: fn() -> u64) -> Noise? fails NotRandom {
 
   // The chance of each `steps` is proportional to exp(-steps / numerator). Its remainder and its
   // quotient by the numerator are independent, and are drawn separately.
-  remainder = try try_remainder(scale.numerator, random_bits)
-  steps = remainder + scale.numerator * count_successes(random_bits)
+  remainder = try try_remainder(scale.numerator, random_bits, edit seen)
+  steps = remainder + scale.numerator * count_successes(random_bits, edit seen)
 
   size = steps / scale.denominator
-  if is_heads(random_bits) { return size }
+  if is_heads(random_bits, edit seen) { return size }
 
   // Accepting -0 as well as 0 would make it twice as likely as it should be.
   if size == 0 { none } else { -size }
@@ -84,7 +98,9 @@ spec fn is_signed(value: i128?, size: Int, is_positive: Bool) -> Bool {
 }
 
 // Picks a number below `limit`, and keeps it with a chance of exp(-number / limit).
-fn try_remainder(limit: Term, random_bits: fn() -> u64) -> i128? fails NotRandom {
+fn try_remainder(limit: Term, random_bits: fn() -> u64, edit seen: WordRange) -> i128?
+    fails NotRandom {
+  claim is_widened(old seen, seen)
   claim if succeeds and result is some(kept) { 0 <= kept < limit }
   claim before exp_chance(part, whole, _) {
     whole == limit and below.calls.size == 1 and below(limit) returned (part)
@@ -98,12 +114,13 @@ fn try_remainder(limit: Term, random_bits: fn() -> u64) -> i128? fails NotRandom
 
   claim if fails { below failed _ or exp_chance failed _ }
 
-  remainder = below(limit, random_bits)
-  if exp_chance(remainder, limit, random_bits) { remainder } else { none }
+  remainder = below(limit, random_bits, edit seen)
+  if exp_chance(remainder, limit, random_bits, edit seen) { remainder } else { none }
 }
 
 // Returns how many tries in a row succeed, when each has a chance of exp(-1).
-fn count_successes(random_bits: fn() -> u64) -> Int fails NotRandom {
+fn count_successes(random_bits: fn() -> u64, edit seen: WordRange) -> Int fails NotRandom {
+  claim is_widened(old seen, seen)
   claim if succeeds { 0 <= result < max_rounds }
   claim before exp_chance(part, whole, _) {
     part == 1 and whole == 1 and not exp_chance returned false
@@ -116,7 +133,9 @@ fn count_successes(random_bits: fn() -> u64) -> Int fails NotRandom {
   claim if fails { exp_chance failed _ or exp_chance.calls.size == 1000 }
 
   for count in 0..max_rounds {
-    if not exp_chance(1, 1, random_bits) { return count }
+    invariant is_widened(old seen, seen)
+
+    if not exp_chance(1, 1, random_bits, edit seen) { return count }
   }
 
   fail NotRandom {}
@@ -125,8 +144,10 @@ fn count_successes(random_bits: fn() -> u64) -> Int fails NotRandom {
 // Returns true with a chance of exp(-x), where x is part / whole. Round k is reached and passed
 // with a chance of x^k / k!, so the chances of stopping in an odd round add up to the series for
 // exp(-x).
-fn exp_chance(part: i128, whole: Term, random_bits: fn() -> u64) -> Bool fails NotRandom {
+fn exp_chance(part: i128, whole: Term, random_bits: fn() -> u64, edit seen: WordRange) -> Bool
+    fails NotRandom {
   require 0 <= part <= whole
+  claim is_widened(old seen, seen)
   claim before below(limit, _) {
     limit == whole * (below.calls.size + 1) and every below returned earlier { earlier < part }
   }
@@ -138,15 +159,18 @@ fn exp_chance(part: i128, whole: Term, random_bits: fn() -> u64) -> Bool fails N
   claim if fails { below failed _ or below.calls.size == 1000 }
 
   for round in 1..=max_rounds {
-    if below(whole * round, random_bits) >= part { return round % 2 == 1 }
+    invariant is_widened(old seen, seen)
+
+    if below(whole * round, random_bits, edit seen) >= part { return round % 2 == 1 }
   }
 
   fail NotRandom {}
 }
 
 // Returns a number from 0 to limit - 1, each equally likely.
-fn below(limit: i128, random_bits: fn() -> u64) -> i128 fails NotRandom {
+fn below(limit: i128, random_bits: fn() -> u64, edit seen: WordRange) -> i128 fails NotRandom {
   require 1 <= limit <= 1 << 100
+  claim is_widened(old seen, seen)
   claim if succeeds { 0 <= result < limit }
   claim before wide_number(_) {
     every wide_number returned earlier { not is_fair(earlier, limit) }
@@ -162,7 +186,10 @@ fn below(limit: i128, random_bits: fn() -> u64) -> i128 fails NotRandom {
   span: i128 = 1 << 126
   fair_span = span - span % limit
   for _ in 0..max_rounds {
-    number = wide_number(random_bits)
+    invariant is_widened(old seen, seen)
+
+    number = wide_number(random_bits, edit seen)
+    proof fair_numbers_come_first(number, limit)
     if number < fair_span { return number % limit }
   }
 
@@ -174,30 +201,39 @@ spec fn is_fair(number: Int, limit: Int) -> Bool {
   limit >= 1 and number - number % limit + limit <= 1 << 126
 }
 
+proof fn fair_numbers_come_first(number: Int, limit: Int) {
+  require number >= 0 and limit >= 1
+  claim is_fair(number, limit) == (number < (1 << 126) - (1 << 126) % limit)
+}
+
 // Returns a number of 126 bits.
-fn wide_number(random_bits: fn() -> u64) -> i128 {
+fn wide_number(random_bits: fn() -> u64, edit seen: WordRange) -> i128 {
+  claim is_widened(old seen, seen)
   claim 0 <= result < 1 << 126
   claim next_word.calls.size == 2
     and next_word.calls[0].result is some(first)
     and next_word.calls[1].result is some(second)
     and result == (first / 4) * (1 << 64) + second
 
-  high = i128(next_word(random_bits) >> 2)
-  (high << 64) + next_word(random_bits)
+  high = i128(next_word(random_bits, edit seen) >> 2)
+  (high << 64) + next_word(random_bits, edit seen)
 }
 
-fn is_heads(random_bits: fn() -> u64) -> Bool {
+fn is_heads(random_bits: fn() -> u64, edit seen: WordRange) -> Bool {
+  claim is_widened(old seen, seen)
   claim next_word.calls.size == 1 and last next_word returned word and result == (word % 2 == 0)
 
-  (next_word(random_bits) & 1) == 0
+  (next_word(random_bits, edit seen) & 1) == 0
 }
 
 // Every word is read here, since a claim can't name the calls of a function parameter.
-fn next_word(random_bits: fn() -> u64) -> u64 {
+fn next_word(random_bits: fn() -> u64, edit seen: WordRange) -> u64 {
+  claim is_widened(old seen, seen)
   claim note_word.calls.size == 1 and last note_word(noted) returned _ and result == noted
 
   word = random_bits()
   note_word(word)
+  seen = WordRange { least: min(seen.least, word), greatest: max(seen.greatest, word) }
   word
 }
 
@@ -208,4 +244,13 @@ pub spec fn words_differed() -> Bool {
   any note_word(one) returned _ {
     any note_word(other) returned _ { one != other }
   }
+}
+
+// Whether `after` is `before`, made just wide enough for the words that have been read.
+pub spec fn is_widened(before: WordRange, after: WordRange) -> Bool {
+  after.least <= before.least
+    and after.greatest >= before.greatest
+    and every note_word(word) returned _ { after.least <= word <= after.greatest }
+    and (after.least == before.least or note_word(after.least) returned _)
+    and (after.greatest == before.greatest or note_word(after.greatest) returned _)
 }

@@ -3,8 +3,8 @@ import random
 const draw_count = 40_000
 
 fn sample(scale: Scale) -> List<i128> {
-  var rng = random.new(1), draws = List<i128>()
-  for _ in 0..draw_count { draws.push(draw(scale, () => rng.next())) }
+  var rng = random.new(1), draws = List<i128>(), seen = WordRange {}
+  for _ in 0..draw_count { draws.push(draw(scale, () => rng.next(), edit seen)) }
   draws
 }
 
@@ -74,11 +74,11 @@ fn path_to(steps: i128, numerator: Term, is_positive: Bool) -> List<u64> {
 }
 
 fn draw_from(scale: Scale, words: [u64]) -> i128 {
-  var used = 0
+  var used = 0, seen = WordRange {}
   value = draw(scale, () => {
     used += 1
     words[used - 1]
-  })
+  }, edit seen)
 
   expect used == words.size
   value
@@ -116,15 +116,17 @@ test "a source that only ever gives -0 fails" {
 test "a number past the last whole multiple is drawn again" {
   // 2^126 - 1 is a multiple of 3, and is the only number that has to be skipped.
   var words: List<u64> = [u64.max_value(), u64.max_value(), 0, 5].reversed()
-  expect below(3, () => words.pop() else panic("four words are enough")) == 2
+  var seen = WordRange {}
+  expect below(3, () => words.pop() else panic("four words are enough"), edit seen) == 2
 }
 
 test "a source that's stuck at all zeros or all ones fails, and doesn't hang" {
   word = each(u64(0), u64.max_value())
-  expect draw(Scale { numerator: 7, denominator: 3 }, () => word) fails NotRandom {}
+  var seen = WordRange {}
+  expect draw(Scale { numerator: 7, denominator: 3 }, () => word, edit seen) fails NotRandom {}
 }
 
 test "fair bits give a value at any scale" (scale: Scale, seed: Int) {
-  var rng = random.new(seed)
-  expect draw(scale, () => rng.next()) succeeds
+  var rng = random.new(seed), seen = WordRange {}
+  expect draw(scale, () => rng.next(), edit seen) succeeds
 }

@@ -128,7 +128,8 @@ pub fn Run.add(edit self, contributor: Str, period: Int, amount: Int = 1) -> Int
 // Closes the earliest open period, and adds noise to each block that it completes. The caller names
 // the period, so that a job that runs twice can't close the next one early.
 //
-// Each call of `random_bits` has to return 64 fresh bits that nobody else can learn or guess.
+// Each call of `random_bits` has to return 64 fresh bits that nobody else can learn or guess. If
+// they all return the same word, the close is refused.
 pub fn Run.close(edit self, period: Int, random_bits: fn() -> u64) fails Refusal {
   claim if succeeds {
     period == (old self).closed() < @plan.periods and @closed() == period + 1
@@ -146,8 +147,13 @@ pub fn Run.close(edit self, period: Int, random_bits: fn() -> u64) fails Refusal
   claim @plan == old @plan
   claim @tree.rows[..(old self).closed()] == old @tree.rows
 
-  // Refusing a draw for any other reason, such as its size, would change the noise.
-  claim (fails :not_random) == (noise.draw failed _)
+  // Refusing for any other reason, such as a draw's size or the contributions, would change the
+  // noise. The words are judged together, once every block has been drawn.
+  claim (fails :not_random)
+    == (noise.draw failed _ or noise.draw called and not noise.words_differed())
+  claim if fails :not_random {
+    noise.draw failed _ or noise.draw.calls.size == blocks.top_level_at(period + 1) + 1
+  }
 
   // Each new block has a draw of its own, at the plan's scale.
   claim before noise.draw(scale, _) { scale == (old @plan).noise_scale() }
@@ -163,13 +169,17 @@ pub fn Run.close(edit self, period: Int, random_bits: fn() -> u64) fails Refusal
 
   // The noise is drawn first, so that a failure changes nothing.
   scale = @plan.noise_scale()
-  var noises = List<noise.Noise>()
+  var noises = List<noise.Noise>(), seen = noise.WordRange {}
   for _ in 0..=blocks.top_level_at(period + 1) {
     invariant noise.draw.calls.size == noises.size
     invariant every level, call in noise.draw.calls { call.result == noises[level] }
+    invariant noise.is_widened(noise.WordRange {}, seen)
 
-    noises.push(noise.draw(scale, random_bits) catch _ { fail :not_random })
+    noises.push(noise.draw(scale, random_bits, edit seen) catch _ { fail :not_random })
   }
+
+  // One word would give each block the same noise, which subtracting two answers would cancel.
+  if not seen.has_different_words() { fail :not_random }
 
   @close_with(noises)
 }

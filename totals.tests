@@ -175,7 +175,7 @@ test "the scale is cap * levels / epsilon, for large plans too" {
 
 test "all through a long run, each block's noise is the next draw from the caller's bits" {
   var run = Run.new(Plan { periods: 5000, cap: 7, epsilon: 0.5 })
-  var rng = random.new(1), same_rng = random.new(1)
+  var rng = random.new(1), same_rng = random.new(1), seen = noise.WordRange {}
   scale = noise.Scale { numerator: 7 * 13 * 1_000_000, denominator: 500_000 }
   for end in 1..=5000 {
     _ = run.add("person {end}", end - 1, 3)
@@ -184,7 +184,7 @@ test "all through a long run, each block's noise is the next draw from the calle
 
     var length = 1
     while end % length == 0 {
-      drawn = noise.draw(scale, () => same_rng.next())
+      drawn = noise.draw(scale, () => same_rng.next(), edit seen)
       expect run.estimate(end - length, end).total == 3 * length + drawn
       length *= 2
     }
