@@ -140,6 +140,39 @@ test "one word that differs is enough, wherever it comes" {
   expect left.is_empty() and run.estimate(0, 1).total == 1
 }
 
+// Gives one word a number of times, and fair ones after that.
+type StickyBits { word: u64, repeats: Int, rng: random.Rng = random.new(1), given: List<u64> = [] }
+
+fn StickyBits.next(edit self) -> u64 {
+  word = if @given.size < @repeats { @word } else { @rng.next() }
+  @given.push(word)
+  word
+}
+
+// Period 3 completes three blocks, so one word may last for some of them and not for the rest.
+test "a close is refused just if all its words are equal, whatever was contributed" {
+  (word, amount) = (each<u64>(1, 7, 12345), each(0, 5))
+  for repeats in 0..80 {
+    var bits = StickyBits { word, repeats }, same_bits = StickyBits { word, repeats }
+    var run = Run.new(year), rng = random.new(2), seen = noise.WordRange {}
+    _ = run.add("ann", 3, amount)
+    run.close_until(3, edit rng)
+    refusal = refusal_of(() => run.close(3, () => bits.next()))
+
+    var totals = List<i128>()
+    for _ in 0..3 {
+      totals.push(amount + noise.draw(year.noise_scale(), () => same_bits.next(), edit seen))
+    }
+
+    expect bits.given == same_bits.given
+    if bits.given.all(given => given == word) {
+      expect refusal == :not_random
+    } else {
+      expect refusal is none and [3, 2, 0].map(start => run.estimate(start, 4).total) == totals
+    }
+  }
+}
+
 test "a plan's numbers from outside can be checked" {
   expect Periods.of(0) is none and Cap.of(-1) is none and Epsilon.of(0) is none
   expect Periods.of(1) == 1 and Cap.of(1) == 1
@@ -259,6 +292,10 @@ test "a save from the first version still has its answers, caps and open periods
   expect run.add("bo", 3, 9) == 3
   run.close_until(7, edit rng)
   expect [1, 3, 4, 5, 6].map(end => run.ledger.total_before(end)) == [3, 3, 8, 8, 10]
+}
+
+test "the same bits give the noise that they gave in the first version" {
+  expect run_in_progress().save() == first_version_save()
 }
 
 test "a save that can't be read or breaks the cap is refused, even with a good checksum" {
