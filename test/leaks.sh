@@ -1,0 +1,36 @@
+#!/bin/sh
+# Gives a copy of the package a new way to tell an importer about the contributions, and expects
+# that edit to be caught.
+set -eu
+
+package=$PWD
+copy=$(mktemp -d)
+trap 'rm -rf "$copy"' EXIT
+cd "$copy"
+
+restore() {
+  rm -f ./*.stet
+  cp "$package"/*.stet .
+}
+
+# Takes a line for totals.stet, which has to break one of its `never uses` claims.
+breaks_claim() {
+  echo "$1" >> totals.stet
+  if report=$(stet check totals.stet 2>&1) || ! echo "$report" | grep -q 'error: other-route:'; then
+    printf 'Expected a broken claim from: %s\n%s\n' "$1" "$report"
+    exit 1
+  fi
+
+  restore
+}
+
+# The copy passes, so it's the lines below that are at fault.
+restore
+stet check totals.stet
+
+breaks_claim 'pub fn Run.so_far(self, period: Int) -> i128 { @ledger.open_total(period) }'
+breaks_claim 'pub fn Run.exact(self) -> i128 { @ledger.total(0, @closed()) }'
+breaks_claim 'pub fn took_part(run: Run, name: Str) -> Bool { run.ledger.spent_by(name) > 0 }'
+breaks_claim 'pub fn Run.room(edit self, name: Str) -> Int { @ledger.add(name, @closed(), 1) }'
+breaks_claim 'pub fn Run.size(self) -> Int { bytes.encode(@ledger).size }'
+breaks_claim 'pub Run is Shown { fn text(self) -> Text { "{@ledger.open_total(0)}" } }'
