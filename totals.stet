@@ -81,6 +81,13 @@ pub unique type Run { pub readonly plan: Plan, ledger: Ledger, tree: Tree }
     if @closed() > (old self).closed() { noise.words_differed() }
   }
 
+// Only `add` and `save` tell a caller about the contributions, and `close` reads their totals just
+// to add noise. No other call, even one that's added later, may read them.
+claim never uses Ledger.spent_by except [Run.add]
+claim never uses Ledger.open_total except [Run.add]
+claim never uses Ledger.total_before except [Run.close]
+claim never uses bytes.encode except [Run.save]
+
 data SavedRun is Bytes { plan: Plan, ledger: Ledger, tree: Tree }
 
 pub fn Run.new(plan: Plan) -> Run {
