@@ -33,6 +33,8 @@
 7. No period ever closes on bits that repeat one word.
 8. Whether a close is refused never depends on anyone's contributions, and noise is never refused
    for its size beyond the limit of 1,000 rounds.
+9. Apart from `add` and `save`, no call tells its caller anything about the contributions but noisy
+   totals of closed periods.
 
 ## Other rules that a user would notice
 - A negative amount is refused, and an amount of 0 is accepted.

@@ -104,9 +104,9 @@ close a run.
 - Each word that the sampler reads comes from a call of `random_bits` of its own, unchanged.
 - No method closes a period unless the sampler has read two words that differ.
 - The sampler takes each step of its algorithm exactly, at every scale, and never trims a value or
-  draws again because it's large. The earliest open period fails to close exactly when one of the
-  sampler's loops gives up after 1,000 rounds, or all of its blocks were drawn from one repeated
-  word. The sampler is only given the plan's scale and the bits, so contributions play no part.
+  draws again because it's large. The earliest open period only fails to close if one of the
+  sampler's loops has run for 1,000 rounds, or all of its blocks were drawn from one repeated word.
+  The sampler is given the plan's scale and the caller's bits, so contributions play no part in that.
 - The stated error is √(blocks in the range) × the figure for one draw. That figure is only tested.
 
 The laws about whole runs are in proved.stet, and the sampler's steps are in noise.stet.
@@ -135,3 +135,21 @@ The laws about whole runs are in proved.stet, and the sampler's steps are in noi
 Memory grows with the contributors and the periods that are used, and not with the horizon. Ten
 million contributions from five million people over a million periods took about 10 seconds and
 550 MB, most of that time in getting random bits and drawing noise.
+
+## If you add a call
+Apart from `add` and `save`, no call may tell its caller anything about the contributions but noisy
+totals of closed periods. Two checks keep a new call from doing so, under any name, and
+test/leaks.sh tries a dozen such edits against them.
+
+- **The compiler** refuses any public call in totals.stet that reaches an exact total, open or
+  closed, or what a contributor has spent, through today's methods of the ledger or `bytes.encode`,
+  unless it goes through `add`, `close` or `save`.
+- **test/interface.sh** fails on any change to the calls, types and fields that an importer can use.
+  That covers the other routes, such as a new method of the ledger, a comparison of two ledgers, or
+  a call that passes on something from `add` or `save`. It can't tell a leak from a harmless call,
+  so whoever adds a line to its list has to judge that.
+
+Neither follows the data inside `add`, `close` and `save`. What today's calls return is covered by
+the claims above, and that `close` asks for the same words whatever was contributed is only tested.
+Nothing stops an edit that also loosens these checks, or a caller who knows the bits from
+subtracting the noise.

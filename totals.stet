@@ -82,7 +82,8 @@ pub unique type Run { pub readonly plan: Plan, ledger: Ledger, tree: Tree }
   }
 
 // Only `add` and `save` tell a caller about the contributions, and `close` reads their totals just
-// to add noise. No other call, even one that's added later, may read them.
+// to add noise. No other call, even one that's added later, may read them. test/interface.sh covers
+// the routes that these claims can't name.
 claim never uses Ledger.spent_by except [Run.add]
 claim never uses Ledger.open_total except [Run.add]
 claim never uses Ledger.total_before except [Run.close]

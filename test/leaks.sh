@@ -24,9 +24,22 @@ breaks_claim() {
   restore
 }
 
+# Takes a line for totals.stet, which has to compile, and then be noticed by interface.sh.
+changes_interface() {
+  echo "$1" >> totals.stet
+  stet check totals.stet
+  if "$package/test/interface.sh"; then
+    printf 'Expected the interface to change with: %s\n' "$1"
+    exit 1
+  fi
+
+  restore
+}
+
 # The copy passes, so it's the lines below that are at fault.
 restore
 stet check totals.stet
+"$package/test/interface.sh"
 
 breaks_claim 'pub fn Run.so_far(self, period: Int) -> i128 { @ledger.open_total(period) }'
 breaks_claim 'pub fn Run.exact(self) -> i128 { @ledger.total(0, @closed()) }'
@@ -34,3 +47,20 @@ breaks_claim 'pub fn took_part(run: Run, name: Str) -> Bool { run.ledger.spent_b
 breaks_claim 'pub fn Run.room(edit self, name: Str) -> Int { @ledger.add(name, @closed(), 1) }'
 breaks_claim 'pub fn Run.size(self) -> Int { bytes.encode(@ledger).size }'
 breaks_claim 'pub Run is Shown { fn text(self) -> Text { "{@ledger.open_total(0)}" } }'
+
+changes_interface 'pub fn Run.is_unused(self) -> Bool { @ledger == Ledger.new(@plan.cap) }'
+changes_interface 'pub fn Run.size(self) -> Int { @save().size }'
+changes_interface 'pub fn Run.room(edit self, name: Str) -> Int fails Refusal { @add(name, 0) }'
+changes_interface 'pub Run is Shown { fn text(self) -> Text { "{@save().size}" } }'
+
+echo 'pub fn Ledger.people(self) -> Int { @spent.size }' >> ledger.stet
+changes_interface 'pub fn Run.people(self) -> Int { @ledger.people() }'
+
+cat > sizes.stet <<'END'
+pub module
+
+import ./totals { Run }
+
+pub fn size_of(run: Run) -> Int { run.save().size }
+END
+changes_interface '// The new call is in another public module.'

@@ -1,0 +1,45 @@
+#!/bin/sh
+# Lists all that an importer can use, as the compiler sees it. The claims in totals.stet can't stop
+# a new call from comparing ledgers, from passing on what `add` or `save` returns, or from using a
+# new method of Ledger, so any change to the list fails here.
+#
+# Before you add a line, make sure that it tells a caller nothing about the contributions but noisy
+# totals of closed periods, and give it a claim that says what it returns.
+set -eu
+
+expected=$(mktemp)
+trap 'rm -f "$expected"' EXIT
+
+cat > "$expected" <<'END'
+totals.stet
+pub type Periods = Int where it >= 1
+pub type Cap = ledger.Cap
+pub type Millionths = Decimal(6)
+pub type Epsilon = Millionths where it > 0
+pub data Plan {
+  periods: Periods,
+  cap: Cap,
+  epsilon: Epsilon,
+}
+pub data Estimate {
+  total: i128,
+  standard_error: F64,
+}
+pub type Refusal = | negative_period | beyond_horizon | already_closed | still_open | earlier_period_open | backward_range | negative_amount | not_random | damaged
+Refusal is Shown
+pub unique type Run { pub readonly plan: Plan, … }
+pub fn Run.new(plan: Plan) -> Run
+pub fn Run.closed(self) -> Int
+pub fn Run.add(edit self, contributor: Str, period: Int, amount: Int = 1) -> Int fails Refusal
+pub fn Run.close(edit self, period: Int, random_bits: fn() -> u64) fails Refusal
+pub fn Run.estimate(self, start: Int, end: Int) -> Estimate fails Refusal
+pub fn Plan.standard_error(self, start: Int, end: Int) -> F64 fails Refusal
+pub fn Run.save(self) -> List<u8>
+pub fn Run.restore(saved: [u8]) -> Run fails Refusal
+ledger.stet
+pub type Cap = Int where it >= 1
+END
+
+for module in $(grep -l '^pub module' ./*.stet); do stet doc "$module"; done |
+  sed -e 's| *//.*||' -e '/^$/d' -e '/^`stet doc/d' |
+  diff "$expected" -
