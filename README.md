@@ -67,11 +67,12 @@ capped total. At a smaller scale it can be 1 in 10. The error doesn't cover what
   random, and doesn't try to spot a fixed seed, a short cycle or words that an earlier close used.
 - **Draw a new word in each call of `random_bits`, and never run out.** A block takes some 20 words,
   but larger noise takes more, so a fixed supply would favor the draws with little noise.
-- **Keep epsilon small.** Any value above 0 is accepted. Once epsilon is 5 × cap × levels, 98 blocks
-  in 100 have no noise at all.
+- **Keep epsilon small.** Any value above 0 is accepted, so that a service can test itself on exact
+  totals, but a plan with a very large one hides nothing. Once epsilon is 5 × cap × levels, 98
+  blocks in 100 have no noise at all, and from 1,000 × cap × levels none has any.
 - **Give each person one key.** Keys are compared byte for byte, and each has its own cap.
-- **Publish only estimates.** What `add` returns, what `save` returns and how long `add` and `close`
-  take aren't protected. Close periods on a schedule that doesn't depend on the data.
+- **Publish only estimates.** What `add` returns, what `save` returns and how long any call
+  takes aren't protected. Close periods on a schedule that doesn't depend on the data.
 - **Close each period once.** Store `run.save()` after a close and before you publish from that
   period, and carry on only from the latest save, in one process. Closing a period again from an
   older save, or starting a second run on the same data, spends epsilon again.
@@ -85,8 +86,9 @@ close a run.
 - A contribution to an open period counts in that period, up to what's left of its contributor's
   cap. Leaving out all of one person's contributions changes the capped total of any range by no
   more than the cap.
-- Once a range has been answered, it gives the same answer after any further `add` and `close` calls.
-  No call that edits a run changes its plan or a closed block, or gives anyone back some of the cap.
+- Once a range has been answered, it gives the same answer after any further `add` and `close`
+  calls. No call that edits a run changes its plan or a closed block, or gives anyone back some of
+  the cap.
 - A range is answered exactly when it runs forward and all of its periods have closed. No period
   beyond the horizon can be added to, closed or asked about.
 - Apart from `:not_random`, the reason why `add`, `close` or `estimate` is refused depends only on
@@ -106,7 +108,8 @@ close a run.
 - The sampler takes each step of its algorithm exactly, at every scale, and never trims a value or
   draws again because it's large. The earliest open period only fails to close if one of the
   sampler's loops has run for 1,000 rounds, or all of its blocks were drawn from one repeated word.
-  The sampler is given the plan's scale and the caller's bits, so contributions play no part in that.
+  The sampler is given the plan's scale and the caller's bits, so contributions play no part in
+  that.
 - The stated error is √(blocks in the range) × the figure for one draw. That figure is only tested.
 
 The laws about whole runs are in proved.stet, and the sampler's steps are in noise.stet.

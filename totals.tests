@@ -21,6 +21,14 @@ test "with next to no noise, an answer is the capped total" {
   expect run.estimate(3, 3).total == 0
 }
 
+test "a very large epsilon gives exact totals, and states no error" {
+  var run = Run.new(Plan { periods: 4, cap: 2, epsilon: 1_000_000 }), rng = random.new(1)
+  expect run.add("ann", 0, 3) == 2
+  expect run.add("bo", 1) == 1
+  run.close_until(2, edit rng)
+  expect run.estimate(0, 2) == Estimate { total: 3, standard_error: 0.0 }
+}
+
 test "a period that's open isn't revealed" {
   var run = Run.new(week), rng = random.new(1)
   amount = each(0, 1)
