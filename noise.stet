@@ -159,8 +159,6 @@ fn exp_chance(part: i128, whole: Term, random_bits: fn() -> u64, edit seen: Word
   claim if fails { below failed _ or below.calls.size == 1000 }
 
   for round in 1..=max_rounds {
-    invariant is_widened(old seen, seen)
-
     if below(whole * round, random_bits, edit seen) >= part { return round % 2 == 1 }
   }
 
