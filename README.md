@@ -104,7 +104,7 @@ close a run.
 - That scale is enough. Leaving out one person changes the capped totals of all the blocks, added
   together, by no more than epsilon × the scale.
 - Each word that the sampler reads comes from a call of `random_bits` of its own, unchanged.
-- No method closes a period unless the sampler has read two words that differ.
+- No public method closes a period unless the sampler has read two words that differ.
 - The sampler takes each step of its algorithm exactly, at every scale, and never trims a value or
   draws again because it's large. The earliest open period only fails to close if one of the
   sampler's loops has run for 1,000 rounds, or all of its blocks were drawn from one repeated word.
