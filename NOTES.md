@@ -1,24 +1,27 @@
 # Notes
 
 ## Rules that must always hold
-1. No contributor adds more than the cap across the whole run.
-2. Asking about the same range always gives exactly the same answer.
+1. No contributor adds more than the cap over all categories and periods together, or more than a
+   category's limit to it in one period.
+2. Asking about the same range and categories always gives exactly the same answer.
 3. Open periods are never revealed.
 4. Periods beyond the declared horizon are refused.
 5. Every published number has enough noise to hide whether one person took part. The guarantee is
    epsilon-differential privacy for all that one contributor does in the whole run, with the tiny
-   exception that README.md states.
-6. An answer is the capped total of just the periods that were asked for, plus noise of the size
-   that it states.
+   exception that README.md states. All the answers about all the categories together spend the
+   plan's epsilon only once.
+6. An answer is the capped total of just the periods and categories that were asked for, plus noise
+   of the size that it states.
 7. No period ever closes on bits that repeat one word.
 8. Whether a close is refused never depends on anyone's contributions, and noise is never refused
    for its size beyond the limit of 1,000 rounds.
 9. Apart from `add` and `save`, no call tells its caller anything about the contributions but noisy
    totals of closed periods.
+10. For one range, the total of several categories is exactly the sum of their separate totals.
 
 ## Other rules that a user would notice
 - A contribution counts as far as it fits, in the order of the calls. So a heavy contributor counts
-  in the periods that they added to first, and not in the rest.
+  in the periods and categories that they added to first, and not in the rest.
 - The stated error is the standard deviation of the noise.
 - A negative amount is refused, and an amount of 0 is accepted.
 - A contribution to a closed period is refused, and isn't moved to a later one.
@@ -26,3 +29,6 @@
 - Answers for different ranges needn't add up, and a running total can fall from one period to the
   next, since each range uses its own blocks.
 - A period that nobody added to gets noise like any other.
+- An empty choice of categories is still refused if its range would be, and an unknown category is
+  refused even over an empty range.
+- A plan refuses to give the error of an unknown category, as a run does.
