@@ -1,85 +1,91 @@
 // The exact side of a run: how much of the cap each contributor has spent, and the true totals.
 // Nothing here is safe to publish.
+//
+// The totals are kept in columns, which share the cap and close together.
 
 import bytes { Bytes }
+import ./tally { Tally, Total, adds_up }
 
 must not panic
 
 // The most that one contributor can add, over all periods together.
 pub type Cap = Int where it >= 1
 
-// There's room here for the largest cap from every contributor that fits in memory.
-pub type Total = i128 where 0 <= it <= 1 << 119
-
 // A save is refused unless its ledger meets these claims.
-pub type Ledger {
-  pub readonly cap: Cap,
-  spent: Map<Text, Int>,
-  // The total of each open period that has one.
-  open: Map<Int, i128>,
-  // For each closed period, its total together with those of all the earlier ones.
-  running: List<i128>,
+pub type Ledger { pub readonly cap: Cap, spent: Map<Text, Int>, tallies: List<Tally> }
+  claim every _, amount in @spent { 0 <= amount <= @cap }
+  claim @tallies.size >= 1 and every tally in @tallies { tally.closed() == @tallies[0].closed() }
+  // The totals hold just what the contributors have spent.
+  claim adds_up(0, @tallies.map(tally => tally.overall), total_of(@spent.values()))
+
+pub Ledger is Bytes {
+  is_saved = true
+  version = 2
+  fn upgrade(take old: LedgerV1) -> Ledger {
+    LedgerV1 { cap, spent, open, running } = take old
+    tally = Tally.from_totals(total_of(spent.values()), open, running)
+    Ledger { cap, spent, tallies: [tally] }
+  }
 }
+
+// A ledger as it was saved before there were categories.
+type LedgerV1 { cap: Cap, spent: Map<Text, Int>, open: Map<Int, i128>, running: List<i128> }
   claim every _, amount in @spent { 0 <= amount <= @cap }
   claim @running.is_sorted() and every total in @running { total >= 0 }
-  // The totals hold just what the contributors have spent.
-  claim adds_up(@running.last() else 0, @open.values(), @spent.values())
+  claim adds_up(@running.last() else 0, @open.values(), total_of(@spent.values()))
 
-pub Ledger is Bytes
+pub LedgerV1 is Bytes
 
-pub fn Ledger.new(cap: Cap) -> Ledger {
-  claim result.cap == cap and result.closed() == 0
+pub fn Ledger.new(cap: Cap, columns: Size) -> Ledger {
+  require columns >= 1
+  claim result.cap == cap and result.columns() == columns and result.closed() == 0
   claim every contributor: Text { result.spent_by(contributor) == 0 }
-  claim every period: Int { result.open_total(period) == 0 }
+  claim every column: Int {
+    every period: Int { result.counted_in(column, period) == 0 }
+  }
 
-  Ledger { cap, spent: Map(), open: Map(), running: [] }
+  Ledger { cap, spent: Map(), tallies: List.filled(columns, Tally.new()) }
 }
 
+pub fn Ledger.columns(self) -> Int { @tallies.size }
+
 // Returns how many periods have closed.
-pub fn Ledger.closed(self) -> Int { @running.size }
+pub fn Ledger.closed(self) -> Int { @tallies[0].closed() }
 
 pub fn Ledger.spent_by(self, contributor: Str) -> Int { @spent.get(contributor) else 0 }
 
-pub fn Ledger.open_total(self, period: Int) -> i128 { @open.get(period) else 0 }
+// Returns a column's total for the periods from `start` up to but not including `end`.
+pub fn Ledger.total(self, column: Int, start: Int, end: Int) -> Total {
+  require 0 <= column < @columns() and 0 <= start <= end <= @closed()
 
-// Returns the total of the periods before `end`.
-pub fn Ledger.total_before(self, end: Int) -> i128 {
-  require 0 <= end <= @closed()
-
-  if end == 0 { 0 } else { @running[end - 1] }
-}
-
-// Returns the total of the periods from `start` up to but not including `end`.
-pub fn Ledger.total(self, start: Int, end: Int) -> Total {
-  require 0 <= start <= end <= @closed()
-
-  proof totals_fit(self)
-  @total_before(end) - @total_before(start)
+  @tallies[column].total(start, end)
 }
 
 // Counts as much of `amount` as the contributor has left, and returns how much that was.
-pub fn Ledger.add(edit self, contributor: Str, period: Int, amount: Int) -> Int {
-  require period >= @closed() and amount >= 0
+pub fn Ledger.add(edit self, contributor: Str, column: Int, period: Int, amount: Int) -> Int {
+  require 0 <= column < @columns() and period >= @closed() and amount >= 0
   claim result == min(amount, @cap - (old self).spent_by(contributor))
   claim @spent_by(contributor) == (old self).spent_by(contributor) + result
   claim every other: Text {
     other == contributor or @spent_by(other) == (old self).spent_by(other)
   }
 
-  claim @open_total(period) == (old self).open_total(period) + result
-  claim every other: Int {
-    other == period or @open_total(other) == (old self).open_total(other)
+  claim @counted_in(column, period) == (old self).counted_in(column, period) + result
+  claim every other_column: Int {
+    every other: Int {
+      (other_column == column and other == period)
+        or @counted_in(other_column, other) == (old self).counted_in(other_column, other)
+    }
   }
 
-  claim @cap == old @cap and @running == old @running
+  claim @cap == old @cap and @columns() == (old self).columns() and @closed() == (old self).closed()
 
-  proof totals_fit(self)
   spent = @spent_by(contributor)
   counted = min(amount, @cap - spent)
   if counted > 0 {
-    total = @open_total(period)
     @spent[contributor] = spent + counted
-    @open[period] = total + counted
+    proof sum_bounds(@spent.values(), each => each, 0, 1 << 63)
+    @tallies[column].add(period, counted)
   }
 
   counted
@@ -87,57 +93,28 @@ pub fn Ledger.add(edit self, contributor: Str, period: Int, amount: Int) -> Int 
 
 // Closes the earliest open period.
 pub fn Ledger.close_next(edit self) {
-  spec period = old @running.size
-
-  claim @closed() == period + 1
-  claim @total_before(period + 1) == (old self).total_before(period) + (old self).open_total(period)
-  claim every end in 0..=period { @total_before(end) == (old self).total_before(end) }
-  claim every other: Int {
-    other == period or @open_total(other) == (old self).open_total(other)
+  claim @closed() == (old self).closed() + 1
+  claim every column: Int {
+    every period: Int {
+      @counted_in(column, period) == (old self).counted_in(column, period)
+    }
   }
 
-  claim @cap == old @cap and identical(@spent, old @spent)
+  claim @cap == old @cap and @columns() == (old self).columns() and identical(@spent, old @spent)
 
-  proof totals_fit(self)
-  earlier = @total_before(@closed())
-  total = @open.swap_remove(@closed()) else 0
-  @running.push(earlier + total)
-}
-
-// It subtracts, since the totals in a forged save could be too large to add.
-fn adds_up(closed: i128, open: [i128], spent: [Int]) -> Bool {
-  claim result
-    == (closed >= 0 and open.all(total => total >= 0) and closed + open.sum() == spent.sum())
-
-  var left: i128 = 0
-  for amount in spent { left += amount }
-  if not (0 <= closed <= left) { return false }
-
-  left -= closed
-  for at, total in open {
-    invariant left == spent.sum() - closed - open[..at].sum() and left >= 0
-
-    if not (0 <= total <= left) { return false }
-    left -= total
-  }
-
-  left == 0
-}
-
-// What has been counted in one period, whether it's open or closed.
-pub spec fn Ledger.counted_in(self, period: Int) -> Int {
-  if period < 0 or period > Int.max_value() { return 0 }
-  if period < @closed() {
-    @total_before(period + 1) - @total_before(period)
-  } else {
-    @open_total(period)
-  }
+  for edit tally in @tallies { tally.close_next() }
 }
 
 // A Map has 2^56 contributors at most, and each has spent less than 2^63.
-proof fn totals_fit(ledger: Ledger) {
-  claim every total in ledger.running { total <= 1 << 119 }
-  claim every _, total in ledger.open { total <= 1 << 119 }
+fn total_of(spent: [Int]) -> i128 {
+  claim result == spent.sum() and result <= 1 << 119
 
-  sum_bounds(ledger.spent.values(), amount => amount, 0, 1 << 63)
+  var total: i128 = 0
+  for amount in spent { total += amount }
+  total
+}
+
+// What has been counted in one column and period, whether it's open or closed.
+pub spec fn Ledger.counted_in(self, column: Int, period: Int) -> Int {
+  if 0 <= column < @tallies.size { @tallies[column].counted_in(period) } else { 0 }
 }

@@ -11,6 +11,7 @@ import crc
 import ./blocks { Block }
 import ./ledger { Ledger }
 import ./noise
+import ./tally { Tally }
 import ./tree { Tree }
 
 must not panic
@@ -66,14 +67,14 @@ Refusal is Shown {
 
 // It's unique because a copy could close the same period again with other noise, and the average of
 // the two answers would be closer to the truth than the plan allows.
-pub unique type Run { pub readonly plan: Plan, ledger: Ledger, tree: Tree }
-  claim @ledger.cap == @plan.cap
-  claim @tree.rows.size == @ledger.closed() <= @plan.periods
+pub unique type Run { pub readonly plan: Plan, ledger: Ledger, trees: List<Tree> }
+  claim @ledger.cap == @plan.cap and @ledger.columns() == @trees.size == 1
+  claim @trees[0].rows.size == @ledger.closed() <= @plan.periods
   // No method, even one that's added later, changes the plan or an answer, or gives back any cap.
   claim every pub method {
     @plan == old @plan
       and @closed() >= (old self).closed()
-      and @tree.rows[..(old self).closed()] == old @tree.rows
+      and @trees[0].rows[..(old self).closed()] == old @trees[0].rows
       and every contributor: Text { @spent_by(contributor) >= (old self).spent_by(contributor) }
   }
   // Nor does one close a period on bits that repeat one word.
@@ -85,22 +86,33 @@ pub unique type Run { pub readonly plan: Plan, ledger: Ledger, tree: Tree }
 // to add noise. No other call, even one that's added later, may read them. test/interface.sh covers
 // the routes that these claims can't name.
 claim never uses Ledger.spent_by except [Run.add]
-claim never uses Ledger.open_total except [Run.add]
-claim never uses Ledger.total_before except [Run.close]
+claim never uses Tally.open_total except [Run.add]
+claim never uses Tally.total_before except [Run.close]
 claim never uses bytes.encode except [Run.save]
 
-data SavedRun is Bytes { plan: Plan, ledger: Ledger, tree: Tree }
+data SavedRun { plan: Plan, ledger: Ledger, trees: List<Tree> }
+
+SavedRun is Bytes {
+  is_saved = true
+  version = 2
+  fn upgrade(take old: SavedRunV1) -> SavedRun {
+    SavedRun { plan: old.plan, ledger: old.ledger, trees: [old.tree] }
+  }
+}
+
+// A run as it was saved before there were categories.
+data SavedRunV1 is Bytes { plan: Plan, ledger: Ledger, tree: Tree }
 
 pub fn Run.new(plan: Plan) -> Run {
   claim result.plan == plan and result.closed() == 0
   claim every contributor: Text { result.spent_by(contributor) == 0 }
   claim every period: Int { result.counted_in(period) == 0 }
 
-  Run { plan, ledger: Ledger.new(plan.cap), tree: Tree.new() }
+  Run { plan, ledger: Ledger.new(plan.cap, 1), trees: [Tree.new()] }
 }
 
 // Returns how many periods have closed, which is also the next one to close.
-pub fn Run.closed(self) -> Int { @tree.rows.size }
+pub fn Run.closed(self) -> Int { @trees[0].rows.size }
 
 // Adds to any open period as much of `amount` as the contributor's cap has room for, and returns
 // how much that was. The result depends on what they added before, so it's as private as that is.
@@ -126,11 +138,11 @@ pub fn Run.add(edit self, contributor: Str, period: Int, amount: Int = 1) -> Int
     other == period or @counted_in(other) == (old self).counted_in(other)
   }
 
-  claim @plan == old @plan and identical(@tree, old @tree)
+  claim @plan == old @plan and identical(@trees, old @trees)
 
   @check_open(period)
   if amount < 0 { fail :negative_amount }
-  @ledger.add(contributor, period, amount)
+  @ledger.add(contributor, 0, period, amount)
 }
 
 // Closes the earliest open period, and adds noise to each block that it completes. The caller names
@@ -153,7 +165,7 @@ pub fn Run.close(edit self, period: Int, random_bits: fn() -> u64) fails Refusal
   claim every contributor: Text { @spent_by(contributor) == (old self).spent_by(contributor) }
   claim every other: Int { @counted_in(other) == (old self).counted_in(other) }
   claim @plan == old @plan
-  claim @tree.rows[..(old self).closed()] == old @tree.rows
+  claim @trees[0].rows[..(old self).closed()] == old @trees[0].rows
 
   // Refusing for any other reason, such as a draw's size or the contributions, would change the
   // noise. The words are judged together, once every block has been drawn.
@@ -216,7 +228,7 @@ pub fn Run.estimate(self, start: Int, end: Int) -> Estimate fails Refusal {
 
   @plan.check_range(start, end)
   if end > @closed() { fail :still_open }
-  Estimate { total: @tree.total(start, end), standard_error: @plan.standard_error(start, end) }
+  Estimate { total: @trees[0].total(start, end), standard_error: @plan.standard_error(start, end) }
 }
 
 // Returns the standard error that a range's estimate will have. It depends on no data, so it can be
@@ -240,7 +252,7 @@ pub fn Plan.standard_error(self, start: Int, end: Int) -> F64 fails Refusal {
 pub fn Run.save(self) -> List<u8> {
   claim is_save_of(result, self)
 
-  var saved = bytes.encode(SavedRun { plan: @plan, ledger: @ledger, tree: @tree })
+  var saved = bytes.encode(SavedRun { plan: @plan, ledger: @ledger, trees: @trees })
   saved.put_be32(crc.crc32(0, saved))
   saved
 }
@@ -258,12 +270,14 @@ pub fn Run.restore(saved: [u8]) -> Run fails Refusal {
   body = saved[..saved.size - 4]
   if crc.crc32(0, body) != checksum { fail :damaged }
 
-  SavedRun { plan, ledger, tree } = bytes.try_decode<SavedRun>(body) else fail :damaged
-  if ledger.cap != plan.cap or not (tree.rows.size == ledger.closed() <= plan.periods) {
+  SavedRun { plan, ledger, trees } = bytes.try_decode<SavedRun>(body) else fail :damaged
+  if ledger.cap != plan.cap
+      or not (ledger.columns() == trees.size == 1)
+      or not (trees[0].rows.size == ledger.closed() <= plan.periods) {
     fail :damaged
   }
 
-  Run { plan, ledger, tree }
+  Run { plan, ledger, trees }
 }
 
 // Takes the noise for each block that ends with the earliest open period, shortest first.
@@ -277,14 +291,12 @@ fn Run.close_with(edit self, noises: [noise.Noise]) {
   end = @ledger.closed()
   var row = List<i128>()
   for level, block_noise in noises {
-    exact = @ledger.total(Block { end, level }.start(), end)
+    exact = @ledger.total(0, Block { end, level }.start(), end)
     row.push(exact + block_noise)
   }
 
-  @tree.push(row)
-  prove every start in 0..=end {
-    @counted_over(start, end) == @ledger.total_before(end) - @ledger.total_before(start)
-  } by {
+  @trees[0].push(row)
+  prove every start in 0..=end { @counted_over(start, end) == @ledger.total(0, start, end) } by {
     periods_add_up(self, start, end)
   }
 }
@@ -315,7 +327,7 @@ internal fn Plan.noise_scale(self) -> noise.Scale {
 
 pub spec fn Run.spent_by(self, contributor: Str) -> Int { @ledger.spent_by(contributor) }
 
-pub spec fn Run.counted_in(self, period: Int) -> Int { @ledger.counted_in(period) }
+pub spec fn Run.counted_in(self, period: Int) -> Int { @ledger.counted_in(0, period) }
 
 pub spec fn Run.counted_over(self, start: Int, end: Int) -> Int {
   decreases end - start
@@ -324,16 +336,16 @@ pub spec fn Run.counted_over(self, start: Int, end: Int) -> Int {
 }
 
 pub spec fn Run.noisy_over(self, start: Int, end: Int) -> Int {
-  @tree.sum_of(blocks.covering(start, end))
+  @trees[0].sum_of(blocks.covering(start, end))
 }
 
 // Whether the tree holds a noisy total for the 2^level periods just before `end`.
 internal spec fn Run.has_block(self, end: Int, level: Int) -> Bool {
-  1 <= end <= @closed() and 0 <= level < @tree.rows[end - 1].size
+  1 <= end <= @closed() and 0 <= level < @trees[0].rows[end - 1].size
 }
 
 spec fn Run.noise_in(self, block: Block) -> Int {
-  @tree.value_of(block) - @counted_over(block.end - (1 << block.level), block.end)
+  @trees[0].value_of(block) - @counted_over(block.end - (1 << block.level), block.end)
 }
 
 spec fn Run.noise_over(self, start: Int, end: Int) -> Int {
@@ -344,13 +356,12 @@ spec fn is_save_of(saved: [u8], run: Run) -> Bool {
   if saved.size < 4 { return false }
   body = saved[..saved.size - 4]
   saved.be32(saved.size - 4) == crc.crc32(0, body)
-    and bytes.spells(body, SavedRun { plan: run.plan, ledger: run.ledger, tree: run.tree })
+    and bytes.spells(body, SavedRun { plan: run.plan, ledger: run.ledger, trees: run.trees })
 }
 
 proof fn periods_add_up(run: Run, start: Int, end: Int) {
   require 0 <= start <= end <= run.closed()
-  claim run.counted_over(start, end)
-    == run.ledger.total_before(end) - run.ledger.total_before(start)
+  claim run.counted_over(start, end) == run.ledger.total(0, start, end)
 }
 
 proof fn blocks_add_up(run: Run, start: Int, end: Int) {

@@ -299,11 +299,11 @@ test "a save from the first version still has its answers, caps and open periods
   expect run.add("ann", 3, 9) == 2
   expect run.add("bo", 3, 9) == 3
   run.close_until(7, edit rng)
-  expect [1, 3, 4, 5, 6].map(end => run.ledger.total_before(end)) == [3, 3, 8, 8, 10]
+  expect [1, 3, 4, 5, 6].map(end => run.ledger.total(0, 0, end)) == [3, 3, 8, 8, 10]
 }
 
 test "the same bits give the noise that they gave in the first version" {
-  expect run_in_progress().save() == first_version_save()
+  expect run_in_progress().save() == Run.restore(first_version_save()).save()
 }
 
 test "a save that can't be read or breaks the cap is refused, even with a good checksum" {
@@ -336,9 +336,11 @@ test "a save whose parts disagree is refused, even with a good checksum" {
   run = run_in_progress()
   var saved = bytes.encode(
     each(
-      SavedRun { plan: Plan { ..week, cap: 4 }, ledger: run.ledger, tree: run.tree },
-      SavedRun { plan: Plan { ..week, periods: 2 }, ledger: run.ledger, tree: run.tree },
-      SavedRun { plan: week, ledger: run.ledger, tree: Tree.new() },
+      SavedRun { plan: Plan { ..week, cap: 4 }, ledger: run.ledger, trees: run.trees },
+      SavedRun { plan: Plan { ..week, periods: 2 }, ledger: run.ledger, trees: run.trees },
+      SavedRun { plan: week, ledger: run.ledger, trees: [Tree.new()] },
+      SavedRun { plan: week, ledger: run.ledger, trees: [] },
+      SavedRun { plan: week, ledger: run.ledger, trees: run.trees + run.trees },
     )
   )
 
@@ -346,7 +348,7 @@ test "a save whose parts disagree is refused, even with a good checksum" {
   expect Run.restore(saved) fails :damaged
 }
 
-// These have the layout of a save, and none of its rules.
+// These have the layout of a save from before there were categories, and none of its rules.
 data LooseLedger {
   cap: Int = 5,
   spent: Map<Text, Int> = Map.of_pairs([("ann", 3), ("bo", 2)]),

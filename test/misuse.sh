@@ -34,7 +34,7 @@ check 'Console.print("{run.closed()}")'
 refused use-after-move 'var twin = run; _ = twin.add("bo", 0); _ = run.add("cy", 0)'
 
 # These would show an open period's exact total.
-refused private-field 'Console.print("{run.ledger.open_total(0)}")'
+refused private-field 'Console.print("{run.ledger.spent_by("ann")}")'
 refused proof-only-function 'Console.print("{run.counted_in(0)}")'
 refused not-printable 'Console.print("{run}")'
 refused not-comparable 'Console.print("{run == Run.new(run.plan)}")'
