@@ -8,7 +8,7 @@ import ./tally { Tally, Total, adds_up }
 
 must not panic
 
-// The most that one contributor can add, over all periods together.
+// The most that one contributor can add, over all categories and periods together.
 pub type Cap = Int where it >= 1
 
 // A save is refused unless its ledger meets these claims.
@@ -53,6 +53,13 @@ pub fn Ledger.columns(self) -> Int { @tallies.size }
 pub fn Ledger.closed(self) -> Int { @tallies[0].closed() }
 
 pub fn Ledger.spent_by(self, contributor: Str) -> Int { @spent.get(contributor) else 0 }
+
+// Returns a column's total for all the periods, open and closed.
+pub fn Ledger.overall(self, column: Int) -> Total {
+  require 0 <= column < @columns()
+
+  @tallies[column].overall
+}
 
 // Returns a column's total for the periods from `start` up to but not including `end`.
 pub fn Ledger.total(self, column: Int, start: Int, end: Int) -> Total {

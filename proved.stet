@@ -18,7 +18,9 @@ pub fn with_and_without(
   claim if succeeds { result } else { fails :not_random }
 
   (full, without) = run_both(plan, person, calls)
-  proof_only(0 <= full.counted_over(start, end) - without.counted_over(start, end) <= plan.cap)
+  proof_only(
+    0 <= full.counted_over(0, start, end) - without.counted_over(0, start, end) <= plan.cap
+  )
 }
 
 // With and without one person, the differences in all of the tree's blocks add up to no more than
@@ -83,7 +85,8 @@ pub fn ask_twice(edit run: Run, calls: [Call], start: Int, end: Int) -> ProofOnl
   first = run.estimate(start, end)
   for call in calls {
     // An add touches no noisy block, and a close only makes new ones.
-    invariant run.noisy_over(start, end) == first.total
+    invariant range_list(0, run.plan.columns()).sum(column => run.noisy_over(column, start, end))
+      == first.total
 
     match call {
       :add(Contribution { contributor, period, amount }) => {
@@ -123,7 +126,7 @@ pub fn save_and_restore(run: Run) -> ProofOnly<Bool> fails Refusal {
 }
 
 spec fn difference(a: Run, b: Run, start: Int, end: Int) -> Int {
-  a.counted_over(start, end) - b.counted_over(start, end)
+  a.counted_over(0, start, end) - b.counted_over(0, start, end)
 }
 
 spec fn differ_within(a: Run, b: Run, most: Int) -> Bool {
@@ -177,19 +180,20 @@ proof fn level_moves_once(a: Run, b: Run, level: Int, end: Int) {
 
 proof fn ranges_join(run: Run, middle: Int, end: Int) {
   require 0 <= middle <= end
-  claim run.counted_over(0, end) == run.counted_over(0, middle) + run.counted_over(middle, end)
+  claim run.counted_over(0, 0, end)
+    == run.counted_over(0, 0, middle) + run.counted_over(0, middle, end)
 }
 
 // If two runs differ in just one period, so do their totals over the ranges that have it.
 proof fn totals_follow_periods(a: Run, b: Run, period: Int) {
   require every other: Int {
-    other == period or a.counted_in(other) == b.counted_in(other)
+    other == period or a.counted_in(0, other) == b.counted_in(0, other)
   }
 
   claim every start: Int {
     every end: Int {
       difference(a, b, start, end)
-        == if start <= period < end { a.counted_in(period) - b.counted_in(period) } else { 0 }
+        == if start <= period < end { a.counted_in(0, period) - b.counted_in(0, period) } else { 0 }
     }
   }
 }

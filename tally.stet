@@ -1,4 +1,4 @@
-// The true totals of one category. Nothing here is safe to publish.
+// The true totals of one column. Nothing here is safe to publish.
 
 import bytes { Bytes }
 

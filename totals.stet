@@ -3,6 +3,9 @@
 // A Run caps each contributor, keeps totals over blocks of 1, 2, 4, … periods, and adds noise to
 // each block once, as it closes. An answer is the sum of a few of those blocks, so asking again, or
 // asking about other ranges, reveals nothing more.
+//
+// Each category has a column of totals and blocks, in the plan's order. A plan without categories
+// has one column.
 
 pub module
 
@@ -20,15 +23,23 @@ pub type Periods = Int where it >= 1
 pub type Cap = ledger.Cap
 pub type Millionths = Decimal(6)
 pub type Epsilon = Millionths where it > 0
+pub type CategoryName = Text where not it.is_empty()
+
+pub data Category { name: CategoryName }
+
+// No name is repeated. Names are compared byte for byte.
+pub type Categories = List<Category> where it.is_empty() or names_of(it).size == it.size
 
 // What's fixed before a run begins. Choose it without looking at the data.
 pub data Plan {
   // The horizon. Periods are numbered from 0 to periods - 1.
   periods: Periods,
-  // The most that one contributor can add, over all periods together.
+  // The most that one contributor can add, over all categories and periods together.
   cap: Cap,
   // The privacy budget of the whole run. A smaller one hides more, and adds more noise.
   epsilon: Epsilon,
+  // If there are any, each contribution names one.
+  categories: Categories = [],
 }
 
 pub data Estimate {
@@ -48,6 +59,7 @@ pub type Refusal =
   | negative_amount
   | not_random
   | damaged
+  | unknown_category
 
 Refusal is Shown {
   fn text(self) -> Text {
@@ -61,20 +73,37 @@ Refusal is Shown {
       :negative_amount => "a contribution can't be negative"
       :not_random => "the bits that were supplied aren't random"
       :damaged => "the bytes aren't a saved run, or have been damaged"
+      :unknown_category => "the category is missing, or isn't in the plan"
     }
   }
 }
 
+// The totals of this many columns always add up within an i128. It's no limit on a plan. More can
+// only overflow if the bits or the save were rigged, and then the question is refused as damaged.
+const columns_sure_to_fit = 1 << 19
+
 // It's unique because a copy could close the same period again with other noise, and the average of
 // the two answers would be closer to the truth than the plan allows.
-pub unique type Run { pub readonly plan: Plan, ledger: Ledger, trees: List<Tree> }
-  claim @ledger.cap == @plan.cap and @ledger.columns() == @trees.size == 1
-  claim @trees[0].rows.size == @ledger.closed() <= @plan.periods
+pub unique type Run {
+  pub readonly plan: Plan,
+  // A name's position here is its column.
+  names: Set<Text>,
+  ledger: Ledger,
+  trees: List<Tree>,
+}
+  claim is_index_of(@names, @plan.categories)
+  claim @ledger.cap == @plan.cap and @ledger.closed() <= @plan.periods
+  claim @trees.size == @ledger.columns() == @plan.columns()
+  claim every column, tree in @trees {
+    tree.rows.size == @ledger.closed() and tree.is_within_noise_of(@ledger.overall(column))
+  }
   // No method, even one that's added later, changes the plan or an answer, or gives back any cap.
   claim every pub method {
     @plan == old @plan
       and @closed() >= (old self).closed()
-      and @trees[0].rows[..(old self).closed()] == old @trees[0].rows
+      and every column, tree in old @trees {
+        @trees[column].rows[..(old self).closed()] == tree.rows
+      }
       and every contributor: Text { @spent_by(contributor) >= (old self).spent_by(contributor) }
   }
   // Nor does one close a period on bits that repeat one word.
@@ -82,12 +111,13 @@ pub unique type Run { pub readonly plan: Plan, ledger: Ledger, trees: List<Tree>
     if @closed() > (old self).closed() { noise.words_differed() }
   }
 
-// Only `add` and `save` tell a caller about the contributions, and `close` reads their totals just
-// to add noise. No other call, even one that's added later, may read them. test/interface.sh covers
-// the routes that these claims can't name.
+// Only `add` and `save` tell a caller about the contributions. `close` reads their totals just
+// to add noise, and `restore` to check the save that it's given. No other call, even one that's
+// added later, may read them. test/interface.sh covers the routes that these claims can't name.
 claim never uses Ledger.spent_by except [Run.add]
 claim never uses Tally.open_total except [Run.add]
 claim never uses Tally.total_before except [Run.close]
+claim never uses Ledger.overall except [Run.restore]
 claim never uses bytes.encode except [Run.save]
 
 data SavedRun { plan: Plan, ledger: Ledger, trees: List<Tree> }
@@ -106,51 +136,75 @@ data SavedRunV1 is Bytes { plan: Plan, ledger: Ledger, tree: Tree }
 pub fn Run.new(plan: Plan) -> Run {
   claim result.plan == plan and result.closed() == 0
   claim every contributor: Text { result.spent_by(contributor) == 0 }
-  claim every period: Int { result.counted_in(period) == 0 }
+  claim every column: Int {
+    every period: Int { result.counted_in(column, period) == 0 }
+  }
 
-  Run { plan, ledger: Ledger.new(plan.cap, 1), trees: [Tree.new()] }
+  Run {
+    plan,
+    names: names_of(plan.categories),
+    ledger: Ledger.new(plan.cap, plan.columns()),
+    trees: List.filled(plan.columns(), Tree.new()),
+  }
 }
 
 // Returns how many periods have closed, which is also the next one to close.
-pub fn Run.closed(self) -> Int { @trees[0].rows.size }
+pub fn Run.closed(self) -> Int { @ledger.closed() }
 
 // Adds to any open period as much of `amount` as the contributor's cap has room for, and returns
 // how much that was. The result depends on what they added before, so it's as private as that is.
-pub fn Run.add(edit self, contributor: Str, period: Int, amount: Int = 1) -> Int fails Refusal {
-  claim succeeds == (@closed() <= period < @plan.periods and amount >= 0)
+pub fn Run.add(
+  edit self,
+  contributor: Str,
+  period: Int,
+  amount: Int = 1,
+  category: Str? = none,
+) -> Int fails Refusal {
+  spec is_sound = (old self).closed() <= period < (old @plan).periods and amount >= 0
+  spec named = (old @plan).column_of(category)
+
+  claim succeeds == (is_sound and named is not none)
   claim (fails :negative_period) == (period < 0)
     and (fails :already_closed) == (0 <= period < @closed())
     and (fails :negative_amount) == (@closed() <= period < @plan.periods and amount < 0)
     and (fails :beyond_horizon) == (period >= @plan.periods)
+    and (fails :unknown_category) == (is_sound and named is none)
 
   claim if fails { identical(self, old self) }
-  claim if succeeds {
+  claim if succeeds and named is some(column) {
     result == min(amount, @plan.cap - (old self).spent_by(contributor))
       and @spent_by(contributor) == (old self).spent_by(contributor) + result
-      and @counted_in(period) == (old self).counted_in(period) + result
+      and @counted_in(column, period) == (old self).counted_in(column, period) + result
   }
 
   claim every other: Text {
     other == contributor or @spent_by(other) == (old self).spent_by(other)
   }
 
-  claim every other: Int {
-    other == period or @counted_in(other) == (old self).counted_in(other)
+  claim every column: Int {
+    every other: Int {
+      (named == column and other == period)
+        or @counted_in(column, other) == (old self).counted_in(column, other)
+    }
   }
 
   claim @plan == old @plan and identical(@trees, old @trees)
 
   @check_open(period)
   if amount < 0 { fail :negative_amount }
-  @ledger.add(contributor, 0, period, amount)
+  column = @find_column(category) else fail :unknown_category
+  @ledger.add(contributor, column, period, amount)
 }
 
-// Closes the earliest open period, and adds noise to each block that it completes. The caller names
-// the period, so that a job that runs twice can't close the next one early.
+// Closes the earliest open period in every category, and adds noise to each block that it
+// completes. The caller names the period, so that a job that runs twice can't close the next one
+// early.
 //
 // Each call of `random_bits` has to return 64 fresh bits that nobody else can learn or guess. If
 // they all return the same word, the close is refused.
 pub fn Run.close(edit self, period: Int, random_bits: fn() -> u64) fails Refusal {
+  spec new_blocks = blocks.top_level_at((old self).closed() + 1) + 1
+
   claim if succeeds {
     period == (old self).closed() < @plan.periods and @closed() == period + 1
   }
@@ -163,25 +217,32 @@ pub fn Run.close(edit self, period: Int, random_bits: fn() -> u64) fails Refusal
 
   claim if fails { identical(self, old self) }
   claim every contributor: Text { @spent_by(contributor) == (old self).spent_by(contributor) }
-  claim every other: Int { @counted_in(other) == (old self).counted_in(other) }
+  claim every column: Int {
+    every other: Int {
+      @counted_in(column, other) == (old self).counted_in(column, other)
+    }
+  }
+
   claim @plan == old @plan
-  claim @trees[0].rows[..(old self).closed()] == old @trees[0].rows
+  claim every column, tree in old @trees { @trees[column].rows[..(old self).closed()] == tree.rows }
 
   // Refusing for any other reason, such as a draw's size or the contributions, would change the
-  // noise. The words are judged together, once every block has been drawn.
+  // noise. The words are judged together, once every category's blocks have been drawn.
   claim (fails :not_random)
     == (noise.draw failed _ or noise.draw called and not noise.words_differed())
   claim if fails :not_random {
-    noise.draw failed _ or noise.draw.calls.size == blocks.top_level_at(period + 1) + 1
+    noise.draw failed _ or noise.draw.calls.size == @plan.columns() * new_blocks
   }
 
-  // Each new block has a draw of its own, at the plan's scale.
+  // Each new block of each category has a draw of its own, at the plan's scale.
   claim before noise.draw(scale, _) { scale == (old @plan).noise_scale() }
   claim if succeeds {
-    noise.draw.calls.size == blocks.top_level_at(period + 1) + 1
-      and every level, call in noise.draw.calls {
-        call.result == @noise_in(Block { end: period + 1, level })
+    noise.draw.calls.size == @plan.columns() * new_blocks and every column in 0..@plan.columns() {
+      every level in 0..new_blocks {
+        noise.draw.calls[column * new_blocks + level].result
+          == @noise_in(column, Block { end: period + 1, level })
       }
+    }
   }
 
   @check_open(period)
@@ -190,9 +251,9 @@ pub fn Run.close(edit self, period: Int, random_bits: fn() -> u64) fails Refusal
   // The noise is drawn first, so that a failure changes nothing.
   scale = @plan.noise_scale()
   var noises = List<noise.Noise>(), seen = noise.WordRange {}
-  for _ in 0..=blocks.top_level_at(period + 1) {
+  for _ in 0..@plan.columns() * (blocks.top_level_at(period + 1) + 1) {
     invariant noise.draw.calls.size == noises.size
-    invariant every level, call in noise.draw.calls { call.result == noises[level] }
+    invariant every at, call in noise.draw.calls { call.result == noises[at] }
     invariant noise.is_widened(noise.WordRange {}, seen)
 
     noises.push(noise.draw(scale, random_bits, edit seen) catch _ { fail :not_random })
@@ -204,10 +265,11 @@ pub fn Run.close(edit self, period: Int, random_bits: fn() -> u64) fails Refusal
   @close_with(noises)
 }
 
-// Returns the noisy total of the periods from `start` up to but not including `end`, which all have
-// to be closed.
+// Returns the noisy total, over all categories, of the periods from `start` up to but not including
+// `end`, which all have to be closed.
 pub fn Run.estimate(self, start: Int, end: Int) -> Estimate fails Refusal {
-  claim succeeds == (0 <= start <= end <= @closed())
+  claim (succeeds or fails :damaged) == (0 <= start <= end <= @closed())
+  claim if fails :damaged { @plan.categories.size > columns_sure_to_fit }
 
   // A refusal has no noise, so its reason mustn't depend on the contributions.
   claim (fails :backward_range) == (start > end)
@@ -215,35 +277,26 @@ pub fn Run.estimate(self, start: Int, end: Int) -> Estimate fails Refusal {
     and (fails :still_open) == (0 <= start <= end and @closed() < end <= @plan.periods)
     and (fails :beyond_horizon) == (0 <= start <= end and end > @plan.periods)
 
-  claim if succeeds { result.total == @noisy_over(start, end) }
   claim if succeeds {
-    result.total == @counted_over(start, end) + @noise_over(start, end)
-  } by {
-    blocks_add_up(self, start, end)
+    @is_answer(result, range_list(0, @plan.columns()), start, end)
   }
 
   claim if succeeds {
     identical(result.standard_error, @plan.standard_error(start, end))
   }
 
-  @plan.check_range(start, end)
-  if end > @closed() { fail :still_open }
-  Estimate { total: @trees[0].total(start, end), standard_error: @plan.standard_error(start, end) }
+  @check_closed(start, end)
+  @estimate_columns(List.filled_by(@plan.columns(), column => column), start, end)
 }
 
 // Returns the standard error that a range's estimate will have. It depends on no data, so it can be
 // used to choose a plan.
 pub fn Plan.standard_error(self, start: Int, end: Int) -> F64 fails Refusal {
   claim succeeds == (0 <= start <= end <= @periods)
-
-  // The answer has a separate draw for each of its blocks, so their variances add up.
-  claim if succeeds {
-    draws = blocks.covering(start, end).size
-    identical(result, F64(draws).sqrt() * @noise_scale().standard_deviation())
-  }
+  claim if succeeds { @is_error(result, @columns(), start, end) }
 
   @check_range(start, end)
-  F64(blocks.cover(start, end).size).sqrt() * @noise_scale().standard_deviation()
+  @error_of_draws(@columns() * blocks.cover(start, end).size)
 }
 
 // Returns the whole state, for `Run.restore`. It has the contributors and the exact totals, so keep
@@ -271,34 +324,91 @@ pub fn Run.restore(saved: [u8]) -> Run fails Refusal {
   if crc.crc32(0, body) != checksum { fail :damaged }
 
   SavedRun { plan, ledger, trees } = bytes.try_decode<SavedRun>(body) else fail :damaged
-  if ledger.cap != plan.cap
-      or not (ledger.columns() == trees.size == 1)
-      or not (trees[0].rows.size == ledger.closed() <= plan.periods) {
-    fail :damaged
+  if ledger.cap != plan.cap or ledger.closed() > plan.periods { fail :damaged }
+  if not (trees.size == ledger.columns() == plan.columns()) { fail :damaged }
+  for column, tree in trees {
+    if tree.rows.size != ledger.closed() { fail :damaged }
+    if not tree.is_within_noise_of(ledger.overall(column)) { fail :damaged }
   }
 
-  Run { plan, ledger, trees }
+  Run { names: names_of(plan.categories), plan, ledger, trees }
 }
 
-// Takes the noise for each block that ends with the earliest open period, shortest first.
+// Takes the noise for each block that ends with the earliest open period, a column at a time and
+// shortest first.
 fn Run.close_with(edit self, noises: [noise.Noise]) {
-  require @closed() < @plan.periods and noises.size == blocks.top_level_at(@closed() + 1) + 1
+  spec new_blocks = blocks.top_level_at((old self).closed() + 1) + 1
+
+  require @closed() < @plan.periods
+  require noises.size == @plan.columns() * (blocks.top_level_at(@closed() + 1) + 1)
   claim @closed() == (old self).closed() + 1
-  claim every period: Int { @counted_in(period) == (old self).counted_in(period) }
-  claim every level, added in noises { @noise_in(Block { end: @closed(), level }) == added }
+  claim every column: Int {
+    every period: Int {
+      @counted_in(column, period) == (old self).counted_in(column, period)
+    }
+  }
+
+  claim every column in 0..@plan.columns() {
+    every level in 0..new_blocks {
+      @noise_in(column, Block { end: @closed(), level }) == noises[column * new_blocks + level]
+    }
+  }
 
   @ledger.close_next()
   end = @ledger.closed()
-  var row = List<i128>()
-  for level, block_noise in noises {
-    exact = @ledger.total(0, Block { end, level }.start(), end)
-    row.push(exact + block_noise)
+  levels = blocks.top_level_at(end) + 1
+  for column, edit tree in @trees {
+    var row = List<i128>()
+    for level in 0..levels {
+      exact = @ledger.total(column, Block { end, level }.start(), end)
+      row.push(exact + noises[column * levels + level])
+    }
+
+    tree.push(row)
+  }
+}
+
+fn Run.estimate_columns(self, columns: [Int], start: Int, end: Int) -> Estimate fails Refusal {
+  require 0 <= start <= end <= @closed()
+  proved require every column in columns { 0 <= column < @plan.columns() }
+  claim if succeeds {
+    @is_answer(result, columns, start, end)
+  } else {
+    fails :damaged and columns.size > columns_sure_to_fit
   }
 
-  @trees[0].push(row)
-  prove every start in 0..=end { @counted_over(start, end) == @ledger.total(0, start, end) } by {
-    periods_add_up(self, start, end)
+  cover = blocks.cover(start, end)
+  var total: i128 = 0
+  for column in columns {
+    total = total.checked_add(@trees[column].total(cover)) else fail :damaged
   }
+
+  prove every column in columns {
+    @noisy_over(column, start, end)
+      == @counted_over(column, start, end) + @noise_over(column, start, end)
+  } by {
+    blocks_add_up(self, column, start, end)
+  }
+
+  Estimate { total, standard_error: @plan.error_of_draws(columns.size * cover.size) }
+}
+
+fn names_of(categories: [Category]) -> Set<Text> {
+  Set.of(categories.map(category => Text(category.name)))
+}
+
+fn Run.find_column(self, category: Str?) -> Int? {
+  claim result == @plan.column_of(category)
+
+  match category {
+    some(name) => @names.position(name)
+    none => if @plan.categories.is_empty() { 0 } else { none }
+  }
+}
+
+fn Run.check_closed(self, start: Int, end: Int) fails Refusal {
+  @plan.check_range(start, end)
+  if end > @closed() { fail :still_open }
 }
 
 fn Run.check_open(self, period: Int) fails Refusal {
@@ -313,8 +423,14 @@ fn Plan.check_range(self, start: Int, end: Int) fails Refusal {
   if end > @periods { fail :beyond_horizon }
 }
 
-// One contributor can move the blocks of each level by the cap in all. So the scale that hides them
-// is cap * levels / epsilon.
+internal fn Plan.columns(self) -> Int { max(@categories.size, 1) }
+
+fn Plan.error_of_draws(self, draws: Int) -> F64 {
+  F64(draws).sqrt() * @noise_scale().standard_deviation()
+}
+
+// One contributor can move the blocks of each level by the cap in all, however they spread it over
+// the categories. So the scale that hides them is cap * levels / epsilon.
 internal fn Plan.noise_scale(self) -> noise.Scale {
   claim result.numerator == @cap * blocks.level_count(@periods) * 1_000_000
   claim result.denominator == @epsilon.units
@@ -327,29 +443,62 @@ internal fn Plan.noise_scale(self) -> noise.Scale {
 
 pub spec fn Run.spent_by(self, contributor: Str) -> Int { @ledger.spent_by(contributor) }
 
-pub spec fn Run.counted_in(self, period: Int) -> Int { @ledger.counted_in(0, period) }
+// The column that a contribution goes to, or none if the plan doesn't allow its category.
+pub spec fn Plan.column_of(self, category: Str?) -> Int? {
+  if @categories.is_empty() and category is none { return 0 }
+  @categories.find_where(listed => listed.name == category)
+}
 
-pub spec fn Run.counted_over(self, start: Int, end: Int) -> Int {
+pub spec fn Run.counted_in(self, column: Int, period: Int) -> Int {
+  @ledger.counted_in(column, period)
+}
+
+pub spec fn Run.counted_over(self, column: Int, start: Int, end: Int) -> Int {
   decreases end - start
 
-  if end <= start { 0 } else { @counted_over(start, end - 1) + @counted_in(end - 1) }
+  if end <= start {
+    0
+  } else {
+    @counted_over(column, start, end - 1) + @counted_in(column, end - 1)
+  }
 }
 
-pub spec fn Run.noisy_over(self, start: Int, end: Int) -> Int {
-  @trees[0].sum_of(blocks.covering(start, end))
+pub spec fn Run.noisy_over(self, column: Int, start: Int, end: Int) -> Int {
+  @trees.get(column)?.sum_of(blocks.covering(start, end)) else 0
 }
 
-// Whether the tree holds a noisy total for the 2^level periods just before `end`.
+// Whether each column has a noisy total for the 2^level periods just before `end`.
 internal spec fn Run.has_block(self, end: Int, level: Int) -> Bool {
   1 <= end <= @closed() and 0 <= level < @trees[0].rows[end - 1].size
 }
 
-spec fn Run.noise_in(self, block: Block) -> Int {
-  @trees[0].value_of(block) - @counted_over(block.end - (1 << block.level), block.end)
+spec fn Run.noise_in(self, column: Int, block: Block) -> Int {
+  noisy = @trees.get(column)?.value_of(block) else 0
+  noisy - @counted_over(column, block.end - (1 << block.level), block.end)
 }
 
-spec fn Run.noise_over(self, start: Int, end: Int) -> Int {
-  blocks.covering(start, end).sum(block => @noise_in(block))
+spec fn Run.noise_over(self, column: Int, start: Int, end: Int) -> Int {
+  blocks.covering(start, end).sum(block => @noise_in(column, block))
+}
+
+// An answer adds up its columns' noisy totals. That's their capped totals for just its own periods,
+// plus the noise of the blocks that make those up.
+spec fn Run.is_answer(self, answer: Estimate, columns: [Int], start: Int, end: Int) -> Bool {
+  answer.total == columns.sum(column => @noisy_over(column, start, end))
+    and answer.total
+      == columns.sum(column => @counted_over(column, start, end) + @noise_over(column, start, end))
+    and @plan.is_error(answer.standard_error, columns.size, start, end)
+}
+
+// An answer has a separate draw for each block of each of its columns, so their variances add up.
+spec fn Plan.is_error(self, error: F64, columns: Int, start: Int, end: Int) -> Bool {
+  draws = columns * blocks.covering(start, end).size
+  identical(error, F64(draws).sqrt() * @noise_scale().standard_deviation())
+}
+
+spec fn is_index_of(names: Set<Text>, categories: [Category]) -> Bool {
+  names.size == categories.size
+    and every column, category in categories { names.items()[column].key == category.name }
 }
 
 spec fn is_save_of(saved: [u8], run: Run) -> Bool {
@@ -359,21 +508,22 @@ spec fn is_save_of(saved: [u8], run: Run) -> Bool {
     and bytes.spells(body, SavedRun { plan: run.plan, ledger: run.ledger, trees: run.trees })
 }
 
-proof fn periods_add_up(run: Run, start: Int, end: Int) {
-  require 0 <= start <= end <= run.closed()
-  claim run.counted_over(start, end) == run.ledger.total(0, start, end)
+proof fn periods_add_up(run: Run, column: Int, start: Int, end: Int) {
+  require 0 <= column < run.plan.columns() and 0 <= start <= end <= run.closed()
+  claim run.counted_over(column, start, end) == run.ledger.total(column, start, end)
 }
 
-proof fn blocks_add_up(run: Run, start: Int, end: Int) {
-  require 0 <= start <= end <= run.closed()
+proof fn blocks_add_up(run: Run, column: Int, start: Int, end: Int) {
+  require 0 <= column < run.plan.columns() and 0 <= start <= end <= run.closed()
   decreases end - start
-  claim run.noisy_over(start, end) == run.counted_over(start, end) + run.noise_over(start, end)
+  claim run.noisy_over(column, start, end)
+    == run.counted_over(column, start, end) + run.noise_over(column, start, end)
 
   if start < end {
     middle = blocks.last_block(start, end).start()
-    blocks_add_up(run, start, middle)
-    periods_add_up(run, start, middle)
-    periods_add_up(run, middle, end)
-    periods_add_up(run, start, end)
+    blocks_add_up(run, column, start, middle)
+    periods_add_up(run, column, start, middle)
+    periods_add_up(run, column, middle, end)
+    periods_add_up(run, column, start, end)
   }
 }

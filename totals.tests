@@ -69,6 +69,7 @@ test "each refusal says what was wrong" {
     "negative_amount: a contribution can't be negative",
     "not_random: the bits that were supplied aren't random",
     "damaged: the bytes aren't a saved run, or have been damaged",
+    "unknown_category: the category is missing, or isn't in the plan",
   ]
 }
 
@@ -125,7 +126,7 @@ type EarlyPeriod = Int where 0 <= it <= 32
 test "no word closes a period by itself, in any plan" (plan: Plan, early: EarlyPeriod, word: u64) {
   var run = Run.new(plan), rng = random.new(1)
   period = min(early, plan.periods - 1)
-  _ = run.add("ann", period)
+  _ = run.add("ann", period, 1, plan.categories.first()?.name)
   run.close_until(period, edit rng)
   saved = run.save()
   expect run.close(period, () => word) fails :not_random
@@ -402,4 +403,29 @@ test "a save with exact totals that no contributions could give is refused" {
   )
 
   expect Run.restore(LooseRun { ledger }.save()) fails :damaged
+}
+
+fn with_categories(plan: Plan, count: Size) -> Plan {
+  Plan { ..plan, categories: List.filled_by(count, index => Category { name: "feature {index}" }) }
+}
+
+test "a save whose noisy totals would overflow when its categories are added up is refused" {
+  var run = Run.new(with_categories(week, 200)), rng = random.new(1), tree = Tree.new()
+  run.close_until(1, edit rng)
+  tree.push([each(1, -1) * (i128(1) << 120)])
+  trees = List.filled(200, tree)
+  var saved = bytes.encode(SavedRun { plan: run.plan, ledger: run.ledger, trees })
+  saved.put_be32(crc.crc32(0, saved))
+  expect Run.restore(saved) fails :damaged
+}
+
+test "each category's blocks get the next draws, at the scale of a plan without categories" {
+  var run = Run.new(with_categories(year, 5))
+  var rng = random.new(1), same_rng = random.new(1), seen = noise.WordRange {}
+  for period in 0..40 {
+    run.close(period, () => rng.next())
+    for total in run.trees.flat_map(tree => tree.rows[period]) {
+      expect total == noise.draw(year.noise_scale(), () => same_rng.next(), edit seen)
+    }
+  }
 }

@@ -1,8 +1,9 @@
-// The noisy side of a run: the total of each closed block, with its noise already added. Answers
-// are made from these alone, and none of them ever changes.
+// The noisy side of one column: the total of each closed block, with its noise already added.
+// Answers are made from these alone, and none of them ever changes.
 
 import bytes { Bytes }
 import ./blocks { Block }
+import ./tally { Total }
 
 must not panic
 
@@ -27,19 +28,28 @@ pub fn Tree.push(edit self, take row: List<i128>) {
   @rows.push(row)
 }
 
-// Returns the noisy total of the periods from `start` up to but not including `end`.
-pub fn Tree.total(self, start: Int, end: Int) -> i128 {
-  require 0 <= start <= end <= @rows.size
-  claim result == @sum_of(blocks.covering(start, end))
+// Returns the noisy total of the blocks that cover a range.
+pub fn Tree.total(self, cover: [Block]) -> i128 {
+  require cover.size <= 126
+  proved require every block in cover {
+    block.end <= @rows.size and block.level <= blocks.top_level_at(block.end)
+  }
+
+  claim result == @sum_of(cover)
 
   var total: i128 = 0
-  for count, block in blocks.cover(start, end) {
+  for count, block in cover {
     invariant -count * (1 << 120) <= total <= count * (1 << 120)
 
     total += @rows[block.end - 1][block.level]
   }
 
   total
+}
+
+// Whether each total could be noise added to an exact total of `most` or less.
+pub fn Tree.is_within_noise_of(self, most: Total) -> Bool {
+  @rows.all(row => row.all(total => -(1 << 100) <= total <= most + (1 << 100)))
 }
 
 // Any exact total plus any noise is in this range, and the sum of 126 such blocks fits in an i128.

@@ -16,21 +16,25 @@ pub type Periods = Int where it >= 1
 pub type Cap = ledger.Cap
 pub type Millionths = Decimal(6)
 pub type Epsilon = Millionths where it > 0
+pub type CategoryName = Text where not it.is_empty()
+pub data Category { name: CategoryName }
+pub type Categories = List<Category> where it.is_empty() or names_of(it).size == it.size
 pub data Plan {
   periods: Periods,
   cap: Cap,
   epsilon: Epsilon,
+  categories: Categories = [],
 }
 pub data Estimate {
   total: i128,
   standard_error: F64,
 }
-pub type Refusal = | negative_period | beyond_horizon | already_closed | still_open | earlier_period_open | backward_range | negative_amount | not_random | damaged
+pub type Refusal = | negative_period | beyond_horizon | already_closed | still_open | earlier_period_open | backward_range | negative_amount | not_random | damaged | unknown_category
 Refusal is Shown
 pub unique type Run { pub readonly plan: Plan, … }
 pub fn Run.new(plan: Plan) -> Run
 pub fn Run.closed(self) -> Int
-pub fn Run.add(edit self, contributor: Str, period: Int, amount: Int = 1) -> Int fails Refusal
+pub fn Run.add(edit self, contributor: Str, period: Int, amount: Int = 1, category: Str? = none) -> Int fails Refusal
 pub fn Run.close(edit self, period: Int, random_bits: fn() -> u64) fails Refusal
 pub fn Run.estimate(self, start: Int, end: Int) -> Estimate fails Refusal
 pub fn Plan.standard_error(self, start: Int, end: Int) -> F64 fails Refusal

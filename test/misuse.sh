@@ -35,7 +35,7 @@ refused use-after-move 'var twin = run; _ = twin.add("bo", 0); _ = run.add("cy",
 
 # These would show an open period's exact total.
 refused private-field 'Console.print("{run.ledger.spent_by("ann")}")'
-refused proof-only-function 'Console.print("{run.counted_in(0)}")'
+refused proof-only-function 'Console.print("{run.counted_in(0, 0)}")'
 refused not-printable 'Console.print("{run}")'
 refused not-comparable 'Console.print("{run == Run.new(run.plan)}")'
 

@@ -1,0 +1,94 @@
+// Uses categories as an importer would.
+
+import codec
+import random
+import totals { Categories, Category, CategoryName, Estimate, Plan, Run }
+
+const exact = Plan {
+  periods: 4,
+  cap: 5,
+  epsilon: 1_000_000,
+  categories: [Category { name: "view" }, Category { name: "export" }, Category { name: "share" }],
+}
+
+const noisy = Plan {
+  periods: 28,
+  cap: 10,
+  epsilon: 1,
+  categories: List.filled_by(20, index => Category { name: "feature {index}" }),
+}
+
+fn close_until(edit run: Run, end: Int) {
+  var rng = random.new(end)
+  for period in run.closed()..end { run.close(period, () => rng.next()) }
+}
+
+test "the categories share one cap, and an estimate covers them all" {
+  var run = Run.new(exact)
+  expect run.add("ann", 0, 2, "view") == 2
+  expect run.add("ann", 1, 9, "export") == 3
+  expect run.add("bo", 1, category: "share") == 1
+  close_until(edit run, 2)
+  expect run.estimate(0, 2) == Estimate { total: 6, standard_error: 0.0 }
+  expect run.estimate(1, 2).total == 4
+}
+
+test "a contribution has to name one of the plan's categories, and other refusals come first" {
+  var run = Run.new(exact)
+  saved = run.save()
+  expect run.add("ann", 0, each(1, 0), each("View", "")) fails :unknown_category
+  expect run.add("ann", 0, 1) fails :unknown_category
+  expect run.add("ann", 4, 1, "View") fails :beyond_horizon
+  expect run.add("ann", 0, -1, "View") fails :negative_amount
+  expect run.save() == saved
+  close_until(edit run, 1)
+  expect run.add("ann", 0, 1, "View") fails :already_closed
+}
+
+test "categories from outside can be checked" {
+  expect CategoryName.of("") is none
+  expect Categories.of([Category { name: "a" }, Category { name: "a" }]) is none
+  expect Categories.of([Category { name: "a" }, Category { name: "A" }]) is some(categories)
+    and Run.new(Plan { ..exact, categories }).plan.categories.size == 2
+}
+
+test "a close that's refused closes no category" {
+  var run = Run.new(noisy), rng = random.new(1), given = 0
+  saved = run.save()
+  expect run.close(0, () => 12345) fails :not_random
+  expect run.closed() == 0 and run.save() == saved
+
+  // The first few categories get their noise, and then a draw gives up.
+  expect run.close(0, () => {
+    given += 1
+    if given <= 100 { rng.next() } else { u64.max_value() }
+  }) fails :not_random
+
+  expect run.closed() == 0 and run.save() == saved
+  expect run.close(0, () => rng.next()) succeeds
+}
+
+test "the words of a close are judged together, and not a category at a time" {
+  var run = Run.new(Plan { ..noisy, categories: exact.categories })
+
+  // Each category's draw reads nine equal words.
+  var left = [u64(7), 12345, 7].flat_map(word => List.filled(9, word))
+  run.close(0, () => left.pop() else panic("27 words are enough"))
+  expect left.is_empty()
+}
+
+// The last version without categories wrote this, so never write it again.
+const earlier_save = "835e59d970f0f281af99616101838e0ecf57bea101011a40420f"
+  + "8497179627cf5732a3606243616e6e0101610116f807f1"
+
+test "a plan without categories takes no name, and its earlier save gives the same answers" {
+  var run = Run.new(Plan { periods: 1, cap: 1, epsilon: 1 })
+  var left = [u64(1), 1, 1, 1, 1, 1, 1, 1, 0].reversed()
+  expect run.add("ann", 0, 1, "view") fails :unknown_category
+  expect run.add("ann", 0, 1) == 1
+  run.close(0, () => left.pop() else panic("nine words are enough"))
+  expect run.estimate(0, 1).total == 1
+
+  restored = Run.restore(codec.from_hex(earlier_save) else panic("it's hex"))
+  expect restored.estimate(0, 1) == run.estimate(0, 1) and restored.save() == run.save()
+}
