@@ -49,6 +49,9 @@ pub data Estimate {
   standard_error: F64,
 }
 
+// One line of a breakdown.
+pub data CategoryEstimate { name: Text, total: i128, standard_error: F64 }
+
 pub type Refusal =
   | negative_period
   | beyond_horizon
@@ -270,12 +273,7 @@ pub fn Run.close(edit self, period: Int, random_bits: fn() -> u64) fails Refusal
 pub fn Run.estimate(self, start: Int, end: Int) -> Estimate fails Refusal {
   claim (succeeds or fails :damaged) == (0 <= start <= end <= @closed())
   claim if fails :damaged { @plan.categories.size > columns_sure_to_fit }
-
-  // A refusal has no noise, so its reason mustn't depend on the contributions.
-  claim (fails :backward_range) == (start > end)
-    and (fails :negative_period) == (start <= end and start < 0)
-    and (fails :still_open) == (0 <= start <= end and @closed() < end <= @plan.periods)
-    and (fails :beyond_horizon) == (0 <= start <= end and end > @plan.periods)
+  claim if @range_refusal(start, end) is some(reason) { fails (reason) }
 
   claim if succeeds {
     @is_answer(result, range_list(0, @plan.columns()), start, end)
@@ -289,6 +287,52 @@ pub fn Run.estimate(self, start: Int, end: Int) -> Estimate fails Refusal {
   @estimate_columns(List.filled_by(@plan.columns(), column => column), start, end)
 }
 
+// Returns the same for the chosen categories together. A name that's given twice counts once.
+pub fn Run.estimate_of(self, chosen: [Text], start: Int, end: Int) -> Estimate fails Refusal {
+  spec is_closed = 0 <= start <= end <= @closed()
+
+  claim (succeeds or fails :damaged) == (is_closed and @plan.lists_all(chosen))
+  claim if fails :damaged { @plan.columns_of(chosen).size > columns_sure_to_fit }
+  claim (fails :unknown_category) == (is_closed and not @plan.lists_all(chosen))
+  claim if @range_refusal(start, end) is some(reason) { fails (reason) }
+
+  claim if succeeds { @is_answer(result, @plan.columns_of(chosen), start, end) }
+  claim if succeeds {
+    identical(result.standard_error, @plan.standard_error_of(chosen, start, end))
+  }
+
+  @check_closed(start, end)
+  @estimate_columns(find_columns(@names, chosen), start, end)
+}
+
+// Returns every category's own estimate, in the plan's order.
+pub fn Run.breakdown(self, start: Int, end: Int) -> List<CategoryEstimate> fails Refusal {
+  claim succeeds == (0 <= start <= end <= @closed())
+  claim if @range_refusal(start, end) is some(reason) { fails (reason) }
+
+  // Leaving out a category that nobody has used would give that away.
+  claim if succeeds {
+    result.size == @plan.categories.size and every column, line in result {
+      line.name == @plan.categories[column].name
+        and @is_answer(
+          Estimate { total: line.total, standard_error: line.standard_error },
+          [column],
+          start,
+          end,
+        )
+    }
+  }
+
+  @check_closed(start, end)
+  var lines = List<CategoryEstimate>()
+  for column, category in @plan.categories {
+    Estimate { total, standard_error } = @estimate_columns([column], start, end)
+    lines.push(CategoryEstimate { name: category.name, total, standard_error })
+  }
+
+  lines
+}
+
 // Returns the standard error that a range's estimate will have. It depends on no data, so it can be
 // used to choose a plan.
 pub fn Plan.standard_error(self, start: Int, end: Int) -> F64 fails Refusal {
@@ -297,6 +341,16 @@ pub fn Plan.standard_error(self, start: Int, end: Int) -> F64 fails Refusal {
 
   @check_range(start, end)
   @error_of_draws(@columns() * blocks.cover(start, end).size)
+}
+
+// Returns the same for the chosen categories together. For just one, it's the error in a breakdown.
+pub fn Plan.standard_error_of(self, chosen: [Text], start: Int, end: Int) -> F64 fails Refusal {
+  claim succeeds == (0 <= start <= end <= @periods and @lists_all(chosen))
+  claim if succeeds { @is_error(result, @columns_of(chosen).size, start, end) }
+
+  @check_range(start, end)
+  columns = find_columns(names_of(@categories), chosen)
+  @error_of_draws(columns.size * blocks.cover(start, end).size)
 }
 
 // Returns the whole state, for `Run.restore`. It has the contributors and the exact totals, so keep
@@ -406,6 +460,14 @@ fn Run.find_column(self, category: Str?) -> Int? {
   }
 }
 
+// Returns the chosen names' columns, in order and once each.
+fn find_columns(names: Set<Text>, chosen: [Text]) -> List<Int> fails Refusal {
+  var columns = chosen.map(name => names.position(name) else fail Refusal.unknown_category)
+  columns.sort()
+  columns.dedup()
+  columns
+}
+
 fn Run.check_closed(self, start: Int, end: Int) fails Refusal {
   @plan.check_range(start, end)
   if end > @closed() { fail :still_open }
@@ -447,6 +509,24 @@ pub spec fn Run.spent_by(self, contributor: Str) -> Int { @ledger.spent_by(contr
 pub spec fn Plan.column_of(self, category: Str?) -> Int? {
   if @categories.is_empty() and category is none { return 0 }
   @categories.find_where(listed => listed.name == category)
+}
+
+spec fn Plan.lists_all(self, chosen: [Text]) -> Bool {
+  every name in chosen {
+    any category in @categories { category.name == name }
+  }
+}
+
+internal spec fn Plan.columns_of(self, chosen: [Text]) -> [Int] {
+  range_list(0, @categories.size).filter(column => chosen.has(@categories[column].name))
+}
+
+// A refusal has no noise, so its reason mustn't depend on the contributions.
+spec fn Run.range_refusal(self, start: Int, end: Int) -> Refusal? {
+  if start > end { return :backward_range }
+  if start < 0 { return :negative_period }
+  if end > @plan.periods { return :beyond_horizon }
+  if end > @closed() { :still_open } else { none }
 }
 
 pub spec fn Run.counted_in(self, column: Int, period: Int) -> Int {

@@ -29,6 +29,7 @@ pub data Estimate {
   total: i128,
   standard_error: F64,
 }
+pub data CategoryEstimate { name: Text, total: i128, standard_error: F64 }
 pub type Refusal = | negative_period | beyond_horizon | already_closed | still_open | earlier_period_open | backward_range | negative_amount | not_random | damaged | unknown_category
 Refusal is Shown
 pub unique type Run { pub readonly plan: Plan, … }
@@ -37,7 +38,10 @@ pub fn Run.closed(self) -> Int
 pub fn Run.add(edit self, contributor: Str, period: Int, amount: Int = 1, category: Str? = none) -> Int fails Refusal
 pub fn Run.close(edit self, period: Int, random_bits: fn() -> u64) fails Refusal
 pub fn Run.estimate(self, start: Int, end: Int) -> Estimate fails Refusal
+pub fn Run.estimate_of(self, chosen: [Text], start: Int, end: Int) -> Estimate fails Refusal
+pub fn Run.breakdown(self, start: Int, end: Int) -> List<CategoryEstimate> fails Refusal
 pub fn Plan.standard_error(self, start: Int, end: Int) -> F64 fails Refusal
+pub fn Plan.standard_error_of(self, chosen: [Text], start: Int, end: Int) -> F64 fails Refusal
 pub fn Run.save(self) -> List<u8>
 pub fn Run.restore(saved: [u8]) -> Run fails Refusal
 ledger.stet

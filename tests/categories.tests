@@ -23,6 +23,10 @@ fn close_until(edit run: Run, end: Int) {
   for period in run.closed()..end { run.close(period, () => rng.next()) }
 }
 
+fn totals_by_name(run: Run, start: Int, end: Int) -> Text {
+  run.breakdown(start, end).map(line => "{line.name} {line.total}").join(", ")
+}
+
 test "the categories share one cap, and an estimate covers them all" {
   var run = Run.new(exact)
   expect run.add("ann", 0, 2, "view") == 2
@@ -31,6 +35,8 @@ test "the categories share one cap, and an estimate covers them all" {
   close_until(edit run, 2)
   expect run.estimate(0, 2) == Estimate { total: 6, standard_error: 0.0 }
   expect run.estimate(1, 2).total == 4
+  expect totals_by_name(run, 0, 2) == "view 2, export 3, share 1"
+  expect run.estimate_of(["share", "view", "share"], 0, 2).total == 3
 }
 
 test "a contribution has to name one of the plan's categories, and other refusals come first" {
@@ -43,6 +49,39 @@ test "a contribution has to name one of the plan's categories, and other refusal
   expect run.save() == saved
   close_until(edit run, 1)
   expect run.add("ann", 0, 1, "View") fails :already_closed
+}
+
+test "a question's range is judged before its names" {
+  var run = Run.new(exact)
+  expect run.estimate_of(["View"], 0, 1) fails :still_open
+  expect run.breakdown(0, 1) fails :still_open
+  expect exact.standard_error_of(["View"], 0, 5) fails :beyond_horizon
+  close_until(edit run, 1)
+  expect run.estimate_of(["View"], 0, 1) fails :unknown_category
+  expect run.estimate_of(["view", "View"], 1, 1) fails :unknown_category
+  expect exact.standard_error_of(["View"], 0, 1) fails :unknown_category
+  expect totals_by_name(run, 0, 1) == "view 0, export 0, share 0"
+}
+
+fn features(count: Size) -> List<Text> { List.filled_by(count, index => "feature {index}") }
+
+test "the error grows with the square root of the count of categories" {
+  var run = Run.new(noisy)
+  close_until(edit run, 7)
+  (chosen, end, error) = each(
+    (features(0), 1, "0.00"),
+    (features(1), 1, "70.71"),
+    (features(4), 1, "141.42"),
+    (features(20), 1, "316.22"),
+    (features(1) + features(1), 1, "70.71"),
+    (features(1), 7, "122.47"),
+  )
+
+  expect noisy.standard_error_of(chosen, 0, end).to_fixed(2) == error
+  expect run.estimate_of(chosen, 0, end).standard_error == noisy.standard_error_of(chosen, 0, end)
+  expect run.estimate(0, 1) == run.estimate_of(features(20), 0, 1)
+  expect noisy.standard_error(0, 1).to_fixed(2) == "316.22"
+  expect run.breakdown(0, 1).all(line => line.standard_error.to_fixed(2) == "70.71")
 }
 
 test "categories from outside can be checked" {
@@ -90,5 +129,8 @@ test "a plan without categories takes no name, and its earlier save gives the sa
   expect run.estimate(0, 1).total == 1
 
   restored = Run.restore(codec.from_hex(earlier_save) else panic("it's hex"))
+  expect run.breakdown(0, 1).is_empty() and restored.breakdown(0, 1).is_empty()
+  expect restored.estimate_of([], 0, 1) == Estimate { total: 0, standard_error: 0.0 }
+  expect restored.estimate_of(["view"], 0, 1) fails :unknown_category
   expect restored.estimate(0, 1) == run.estimate(0, 1) and restored.save() == run.save()
 }

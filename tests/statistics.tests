@@ -1,7 +1,7 @@
 // Measures the noise over many runs, as someone who only sees the answers could.
 
 import random
-import totals { Plan, Run }
+import totals { Category, Plan, Run }
 
 const run_count = 4000
 
@@ -90,4 +90,44 @@ test "late in a long run, the noise is still even, unrelated and of the size tha
     neighbors = List.filled_by(run_count - 1, index => errors[index] * errors[index + 1])
     expect mean(neighbors).abs() < 4.0 * stated * stated / F64(run_count).sqrt()
   }
+}
+
+test "categories get separate noise, so a sum or a difference has the error that's stated" {
+  names = List.filled_by(20, index => "feature {index}")
+  plan = Plan { periods: 28, cap: 10, epsilon: 1, categories: names.map(name => Category { name }) }
+  var rng = random.new(6), runs = List<Run>()
+  for _ in 0..run_count {
+    var run = Run.new(plan)
+    for period in 0..7 { run.close(period, () => rng.next()) }
+    runs.push(run)
+  }
+
+  for (count, end, stated) in [(1, 1, 70.71), (4, 1, 141.42), (20, 1, 316.22), (1, 7, 122.47)] {
+    errors = runs.map(run => F64(run.estimate_of(names[..count], 0, end).total))
+    expect mean(errors).abs() < 4.0 * stated / F64(run_count).sqrt()
+    expect 0.93 < root_mean_square(errors) / stated < 1.07
+  }
+
+  breakdowns = runs.map(run => run.breakdown(0, 1))
+  for other in 1..20 {
+    differences = breakdowns.map(lines => F64(lines[0].total - lines[other].total))
+    expect 93.0 < root_mean_square(differences) < 107.0
+  }
+}
+
+test "the best attack gains no more when a contributor spreads over the categories" {
+  categories: totals.Categories = [Category { name: "view" }, Category { name: "share" }]
+  plan = Plan { periods: 2, cap: 2, epsilon: 1, categories }
+  var rng = random.new(7), guesses = [0, 0]
+  for world, amount in [0, 1] {
+    for _ in 0..10 * run_count {
+      var run = Run.new(plan)
+      for name in ["view", "share", "view", "share"] { _ = run.add("ann", 0, amount, name) }
+      for period in 0..2 { run.close(period, () => rng.next()) }
+      lines = run.breakdown(0, 1) + run.breakdown(0, 2)
+      if lines.all(line => line.total >= 1) { guesses[world] += 1 }
+    }
+  }
+
+  expect 0.9 < (F64(guesses[1]) / F64(guesses[0])).ln() < 1.1
 }
