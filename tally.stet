@@ -1,8 +1,11 @@
-// The true totals of one column. Nothing here is safe to publish.
+// The true totals of one column, and who has used its limit. Nothing here is safe to publish.
 
 import bytes { Bytes }
 
 must not panic
+
+// The most that one contributor can add to one category in one period.
+pub type Limit = Int where it >= 1
 
 // There's room here for the largest cap from every contributor that fits in memory.
 pub type Total = i128 where 0 <= it <= 1 << 119
@@ -15,17 +18,29 @@ pub type Tally {
   open: Map<Int, i128>,
   // For each closed period, its total together with those of all the earlier ones.
   running: List<i128>,
+  pub readonly limit: Limit? = none,
+  // For each open period, how much of the limit each contributor has used.
+  used: Map<Int, Map<Text, Int>> = Map(),
 }
+  // Only a column with a limit keeps who used it, and only until the period closes.
+  claim every period, amounts in @used {
+    period >= @running.size
+      and @limit is some(most)
+      and every _, amount in amounts { 0 <= amount <= most }
+  }
   claim @running.is_sorted() and every total in @running { total >= 0 }
   claim adds_up(@running.last() else 0, @open.values(), @overall)
 
 pub Tally is Bytes
 
-pub fn Tally.new() -> Tally {
-  claim result.closed() == 0 and result.overall == 0
+pub fn Tally.new(limit: Limit?) -> Tally {
+  claim result.closed() == 0
+    and result.overall == 0
+    and result.limit == limit
+    and result.used.is_empty()
   claim every period: Int { result.open_total(period) == 0 }
 
-  Tally { overall: 0, open: Map(), running: [] }
+  Tally { overall: 0, open: Map(), running: [], limit }
 }
 
 // Takes over the totals of a save from before there were categories.
@@ -34,8 +49,8 @@ pub fn Tally.from_totals(
   take open: Map<Int, i128>,
   take running: List<i128>,
 ) -> Tally {
-  require running.is_sorted() and every total in running { total >= 0 }
-  require adds_up(running.last() else 0, open.values(), overall)
+  proved require running.is_sorted() and every total in running { total >= 0 }
+  proved require adds_up(running.last() else 0, open.values(), overall)
 
   Tally { overall, open, running }
 }
@@ -44,6 +59,12 @@ pub fn Tally.from_totals(
 pub fn Tally.closed(self) -> Int { @running.size }
 
 pub fn Tally.open_total(self, period: Int) -> i128 { @open.get(period) else 0 }
+
+pub fn Tally.used_by(self, contributor: Str, period: Int) -> Int {
+  claim 0 <= result <= (@limit else 0)
+
+  @used.get(period)?.get(contributor) else 0
+}
 
 // Returns the total of the periods before `end`.
 pub fn Tally.total_before(self, end: Int) -> i128 {
@@ -59,27 +80,59 @@ pub fn Tally.total(self, start: Int, end: Int) -> Total {
   @total_before(end) - @total_before(start)
 }
 
-pub fn Tally.add(edit self, period: Int, amount: Int) {
-  require period >= @closed() and amount > 0 and @overall + amount <= 1 << 119
-  claim @overall == old @overall + amount
-  claim @open_total(period) == (old self).open_total(period) + amount
+// Counts as much of `amount` as the limit has room for, and returns how much that was.
+pub fn Tally.add(edit self, contributor: Str, period: Int, amount: Int) -> Int {
+  spec used = (old self).used_by(contributor, period)
+
+  require period >= @closed() and amount >= 0 and @overall + amount <= 1 << 119
+  claim if @limit is some(most) {
+    result == min(amount, most - used) and @used_by(contributor, period) == used + result
+  } else {
+    result == amount
+  }
+
+  claim every person: Text {
+    every other: Int {
+      (person == contributor and other == period)
+        or @used_by(person, other) == (old self).used_by(person, other)
+    }
+  }
+
+  claim @overall == old @overall + result
+  claim @open_total(period) == (old self).open_total(period) + result
   claim every other: Int {
     other == period or @open_total(other) == (old self).open_total(other)
   }
 
-  claim @running == old @running
+  claim @limit == old @limit and @running == old @running
 
-  @open[period] = @open_total(period) + amount
-  @overall += amount
+  proof totals_fit(self)
+  var counted = amount
+  if @limit is some(most) {
+    earlier = @used_by(contributor, period)
+    counted = min(amount, most - earlier)
+    if counted > 0 {
+      @used.get_or_insert(period, Map())[contributor] = earlier + counted
+    }
+  }
+
+  if counted > 0 {
+    @open.get_or_insert(period, 0) += counted
+    @overall += counted
+  }
+
+  counted
 }
 
-// Closes the earliest open period.
+// Closes the earliest open period, and forgets who used its limit.
 pub fn Tally.close_next(edit self) {
-  claim @closed() == (old self).closed() + 1 and @overall == old @overall
-  claim every period: Int { @counted_in(period) == (old self).counted_in(period) }
+  claim @is_closed_from(old self)
 
-  earlier = @total_before(@closed())
-  total = @open.swap_remove(@closed()) else 0
+  proof totals_fit(self)
+  period = @closed()
+  earlier = @total_before(period)
+  total = @open.swap_remove(period) else 0
+  @used.swap_remove(period)
   @running.push(earlier + total)
 }
 
@@ -108,4 +161,22 @@ pub spec fn Tally.counted_in(self, period: Int) -> Int {
   } else {
     @open_total(period)
   }
+}
+
+// Whether this is `before` with one more period closed.
+pub spec fn Tally.is_closed_from(self, before: Tally) -> Bool {
+  @closed() == before.closed() + 1
+    and @overall == before.overall
+    and @limit == before.limit
+    and every period: Int { @counted_in(period) == before.counted_in(period) }
+    and every person: Text {
+      every period: Int {
+        period < @closed() or @used_by(person, period) == before.used_by(person, period)
+      }
+    }
+}
+
+proof fn totals_fit(tally: Tally) {
+  claim every total in tally.running { total <= tally.overall }
+  claim every _, total in tally.open { 0 <= total <= tally.overall }
 }

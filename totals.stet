@@ -24,8 +24,13 @@ pub type Cap = ledger.Cap
 pub type Millionths = Decimal(6)
 pub type Epsilon = Millionths where it > 0
 pub type CategoryName = Text where not it.is_empty()
+pub type Limit = tally.Limit
 
-pub data Category { name: CategoryName }
+pub data Category {
+  name: CategoryName,
+  // The most that one contributor can add to this category in one period.
+  limit: Limit? = none,
+}
 
 // No name is repeated. Names are compared byte for byte.
 pub type Categories = List<Category> where it.is_empty() or names_of(it).size == it.size
@@ -95,7 +100,8 @@ pub unique type Run {
   trees: List<Tree>,
 }
   claim is_index_of(@names, @plan.categories)
-  claim @ledger.cap == @plan.cap and @ledger.closed() <= @plan.periods
+  claim @ledger.cap == @plan.cap and @ledger.limits() == @plan.limits()
+  claim @ledger.closed() <= @plan.periods
   claim @trees.size == @ledger.columns() == @plan.columns()
   claim every column, tree in @trees {
     tree.rows.size == @ledger.closed() and tree.is_within_noise_of(@ledger.overall(column))
@@ -118,6 +124,7 @@ pub unique type Run {
 // to add noise, and `restore` to check the save that it's given. No other call, even one that's
 // added later, may read them. test/interface.sh covers the routes that these claims can't name.
 claim never uses Ledger.spent_by except [Run.add]
+claim never uses Tally.used_by except [Run.add]
 claim never uses Tally.open_total except [Run.add]
 claim never uses Tally.total_before except [Run.close]
 claim never uses Ledger.overall except [Run.restore]
@@ -140,13 +147,16 @@ pub fn Run.new(plan: Plan) -> Run {
   claim result.plan == plan and result.closed() == 0
   claim every contributor: Text { result.spent_by(contributor) == 0 }
   claim every column: Int {
-    every period: Int { result.counted_in(column, period) == 0 }
+    every period: Int {
+      result.counted_in(column, period) == 0
+        and every contributor: Text { result.used_by(contributor, column, period) == 0 }
+    }
   }
 
   Run {
     plan,
     names: names_of(plan.categories),
-    ledger: Ledger.new(plan.cap, plan.columns()),
+    ledger: Ledger.new(plan.cap, plan.limits()),
     trees: List.filled(plan.columns(), Tree.new()),
   }
 }
@@ -154,8 +164,9 @@ pub fn Run.new(plan: Plan) -> Run {
 // Returns how many periods have closed, which is also the next one to close.
 pub fn Run.closed(self) -> Int { @ledger.closed() }
 
-// Adds to any open period as much of `amount` as the contributor's cap has room for, and returns
-// how much that was. The result depends on what they added before, so it's as private as that is.
+// Adds to any open period as much of `amount` as the contributor's cap and the category's limit
+// both have room for, and returns how much that was. The result depends on what they added before,
+// so it's as private as that is.
 pub fn Run.add(
   edit self,
   contributor: Str,
@@ -165,6 +176,7 @@ pub fn Run.add(
 ) -> Int fails Refusal {
   spec is_sound = (old self).closed() <= period < (old @plan).periods and amount >= 0
   spec named = (old @plan).column_of(category)
+  spec within_cap = min(amount, (old @plan).cap - (old self).spent_by(contributor))
 
   claim succeeds == (is_sound and named is not none)
   claim (fails :negative_period) == (period < 0)
@@ -175,7 +187,17 @@ pub fn Run.add(
 
   claim if fails { identical(self, old self) }
   claim if succeeds and named is some(column) {
-    result == min(amount, @plan.cap - (old self).spent_by(contributor))
+    if @plan.limits()[column] is some(most) {
+      used = (old self).used_by(contributor, column, period)
+      result == min(within_cap, most - used)
+        and @used_by(contributor, column, period) == used + result
+    } else {
+      result == within_cap
+    }
+  }
+
+  claim if succeeds and named is some(column) {
+    result >= 0
       and @spent_by(contributor) == (old self).spent_by(contributor) + result
       and @counted_in(column, period) == (old self).counted_in(column, period) + result
   }
@@ -188,6 +210,15 @@ pub fn Run.add(
     every other: Int {
       (named == column and other == period)
         or @counted_in(column, other) == (old self).counted_in(column, other)
+    }
+  }
+
+  claim every person: Text {
+    every column: Int {
+      every other: Int {
+        (person == contributor and named == column and other == period)
+          or @used_by(person, column, other) == (old self).used_by(person, column, other)
+      }
     }
   }
 
@@ -223,6 +254,15 @@ pub fn Run.close(edit self, period: Int, random_bits: fn() -> u64) fails Refusal
   claim every column: Int {
     every other: Int {
       @counted_in(column, other) == (old self).counted_in(column, other)
+    }
+  }
+
+  claim every person: Text {
+    every column: Int {
+      every other: Int {
+        other < @closed()
+          or @used_by(person, column, other) == (old self).used_by(person, column, other)
+      }
     }
   }
 
@@ -378,7 +418,8 @@ pub fn Run.restore(saved: [u8]) -> Run fails Refusal {
   if crc.crc32(0, body) != checksum { fail :damaged }
 
   SavedRun { plan, ledger, trees } = bytes.try_decode<SavedRun>(body) else fail :damaged
-  if ledger.cap != plan.cap or ledger.closed() > plan.periods { fail :damaged }
+  if ledger.cap != plan.cap or ledger.limits() != plan.limits() { fail :damaged }
+  if ledger.closed() > plan.periods { fail :damaged }
   if not (trees.size == ledger.columns() == plan.columns()) { fail :damaged }
   for column, tree in trees {
     if tree.rows.size != ledger.closed() { fail :damaged }
@@ -487,6 +528,11 @@ fn Plan.check_range(self, start: Int, end: Int) fails Refusal {
 
 internal fn Plan.columns(self) -> Int { max(@categories.size, 1) }
 
+// Returns each column's limit.
+internal fn Plan.limits(self) -> List<Limit?> {
+  if @categories.is_empty() { [none] } else { @categories.map(category => category.limit) }
+}
+
 fn Plan.error_of_draws(self, draws: Int) -> F64 {
   F64(draws).sqrt() * @noise_scale().standard_deviation()
 }
@@ -504,6 +550,10 @@ internal fn Plan.noise_scale(self) -> noise.Scale {
 // The claims are written in terms of these, which are never compiled, so no caller can read them.
 
 pub spec fn Run.spent_by(self, contributor: Str) -> Int { @ledger.spent_by(contributor) }
+
+pub spec fn Run.used_by(self, contributor: Str, column: Int, period: Int) -> Int {
+  @ledger.used_by(contributor, column, period)
+}
 
 // The column that a contribution goes to, or none if the plan doesn't allow its category.
 pub spec fn Plan.column_of(self, category: Str?) -> Int? {

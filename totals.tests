@@ -335,11 +335,14 @@ test "a save that's cut short or has a wrong bit is refused" {
 
 test "a save whose parts disagree is refused, even with a good checksum" {
   run = run_in_progress()
+  limited = Plan { ..week, categories: [Category { name: "view", limit: 1 }] }
   var saved = bytes.encode(
     each(
       SavedRun { plan: Plan { ..week, cap: 4 }, ledger: run.ledger, trees: run.trees },
       SavedRun { plan: Plan { ..week, periods: 2 }, ledger: run.ledger, trees: run.trees },
       SavedRun { plan: week, ledger: run.ledger, trees: [Tree.new()] },
+      SavedRun { plan: with_categories(week, 2), ledger: run.ledger, trees: run.trees },
+      SavedRun { plan: limited, ledger: run.ledger, trees: run.trees },
       SavedRun { plan: week, ledger: run.ledger, trees: [] },
       SavedRun { plan: week, ledger: run.ledger, trees: run.trees + run.trees },
     )

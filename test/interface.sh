@@ -12,12 +12,17 @@ trap 'rm -f "$expected"' EXIT
 
 cat > "$expected" <<'END'
 totals.stet
+totals has: Cap Categories Category CategoryEstimate CategoryName Epsilon Estimate Limit Millionths Periods Plan Refusal Run
 pub type Periods = Int where it >= 1
 pub type Cap = ledger.Cap
 pub type Millionths = Decimal(6)
 pub type Epsilon = Millionths where it > 0
 pub type CategoryName = Text where not it.is_empty()
-pub data Category { name: CategoryName }
+pub type Limit = tally.Limit
+pub data Category {
+  name: CategoryName,
+  limit: Limit? = none,
+}
 pub type Categories = List<Category> where it.is_empty() or names_of(it).size == it.size
 pub data Plan {
   periods: Periods,
@@ -46,6 +51,8 @@ pub fn Run.save(self) -> List<u8>
 pub fn Run.restore(saved: [u8]) -> Run fails Refusal
 ledger.stet
 pub type Cap = Int where it >= 1
+tally.stet
+pub type Limit = Int where it >= 1
 END
 
 for module in $(grep -l '^pub module' ./*.stet); do stet doc "$module"; done |

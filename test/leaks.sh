@@ -44,13 +44,17 @@ stet check totals.stet
 echo 'pub fn Ledger.so_far(self, period: Int) -> i128 { @tallies[0].open_total(period) }' >> ledger.stet
 breaks_claim 'pub fn Run.so_far(self, period: Int) -> i128 { @ledger.so_far(period) }'
 
+echo 'pub fn Ledger.used(self, name: Str) -> Int { @tallies[0].used_by(name, 0) }' >> ledger.stet
+breaks_claim 'pub fn Run.used(self, name: Str) -> Int { @ledger.used(name) }'
+
+breaks_claim 'pub fn Run.is_popular(self) -> Bool { @ledger.overall(0) > 9 }'
 breaks_claim 'pub fn Run.exact(self) -> i128 { @ledger.total(0, 0, @closed()) }'
 breaks_claim 'pub fn took_part(run: Run, name: Str) -> Bool { run.ledger.spent_by(name) > 0 }'
 breaks_claim 'pub fn Run.room(edit self, name: Str) -> Int { @ledger.add(name, 0, @closed(), 1) }'
 breaks_claim 'pub fn Run.size(self) -> Int { bytes.encode(@ledger).size }'
 breaks_claim 'pub Run is Shown { fn text(self) -> Text { "{@ledger.total(0, 0, 0)}" } }'
 
-changes_interface 'pub fn Run.is_unused(self) -> Bool { @ledger == Ledger.new(@plan.cap, 1) }'
+changes_interface 'pub fn Run.is_unused(self) -> Bool { @ledger == Ledger.new(@plan.cap, [none]) }'
 changes_interface 'pub fn Run.size(self) -> Int { @save().size }'
 changes_interface 'pub fn Run.room(edit self, name: Str) -> Int fails Refusal { @add(name, 0) }'
 changes_interface 'pub Run is Shown { fn text(self) -> Text { "{@save().size}" } }'

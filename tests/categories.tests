@@ -2,20 +2,24 @@
 
 import codec
 import random
-import totals { Categories, Category, CategoryName, Estimate, Plan, Run }
+import totals { Categories, Category, CategoryName, Estimate, Limit, Plan, Run }
 
 const exact = Plan {
   periods: 4,
   cap: 5,
   epsilon: 1_000_000,
-  categories: [Category { name: "view" }, Category { name: "export" }, Category { name: "share" }],
+  categories: [
+    Category { name: "view", limit: 2 },
+    Category { name: "export" },
+    Category { name: "share", limit: 1 },
+  ],
 }
 
 const noisy = Plan {
   periods: 28,
   cap: 10,
   epsilon: 1,
-  categories: List.filled_by(20, index => Category { name: "feature {index}" }),
+  categories: List.filled_by(20, index => Category { name: "feature {index}", limit: 1 }),
 }
 
 fn close_until(edit run: Run, end: Int) {
@@ -37,6 +41,70 @@ test "the categories share one cap, and an estimate covers them all" {
   expect run.estimate(1, 2).total == 4
   expect totals_by_name(run, 0, 2) == "view 2, export 3, share 1"
   expect run.estimate_of(["share", "view", "share"], 0, 2).total == 3
+}
+
+test "a contribution counts as far as it fits both the cap and the period's limit" {
+  var run = Run.new(exact)
+  expect run.add("ann", 0, 3, "view") == 2
+  expect run.add("ann", 0, 1, "view") == 0
+  expect run.add("ann", 0, 1, "share") == 1
+  expect run.add("ann", 1, 1, "view") == 1
+  expect run.add("ann", 1, 4, "export") == 1
+  expect run.add("ann", 1, 1, "share") == 0
+  expect run.add("bo", 0, 9, "export") == 5
+  close_until(edit run, 2)
+  expect totals_by_name(run, 0, 2) == "view 3, export 6, share 1"
+  expect run.estimate(0, 2).total == 10
+  expect run.estimate_of(["view", "share"], 0, 2).total == 4
+  expect run.estimate_of(["view", "share", "view"], 0, 2).total == 4
+  expect run.estimate_of([], 0, 2).total == 0
+  expect totals_by_name(run, 1, 2) == "view 1, export 1, share 0"
+}
+
+test "each open period has its own allowance, which a restart keeps" {
+  var run = Run.new(exact)
+  expect run.add("ann", 2, 1, "view") == 1
+  expect run.add("ann", 0, 2, "view") == 2
+  close_until(edit run, 1)
+  run = Run.restore(run.save())
+  expect run.plan == exact and totals_by_name(run, 0, 1) == "view 2, export 0, share 0"
+  expect run.add("ann", 2, 2, "view") == 1
+  expect run.add("ann", 1, 9, "export") == 1
+  expect run.add("bo", 2, 2, "view") == 2
+}
+
+test "a limit may exceed the cap" {
+  limit: Limit = each(9, Int.max_value())
+  var run = Run.new(Plan { ..exact, categories: [Category { name: "a", limit }] })
+  expect run.add("ann", 0, limit, "a") == 5
+}
+
+fn final_save_size(plan: Plan, category: Str?) -> Int {
+  var run = Run.new(plan)
+  for period in 0..plan.periods {
+    for person in 0..1000 { expect run.add("person {person}", period, 1, category) == 1 }
+    close_until(edit run, period + 1)
+  }
+
+  run.save().size
+}
+
+test "a closed period doesn't keep who used its limit" {
+  plain = Plan { periods: 365, cap: 365, epsilon: 1 }
+  limited = Plan { ..plain, categories: [Category { name: "view", limit: 1 }] }
+  expect final_save_size(limited, "view") < 2 * final_save_size(plain, none)
+}
+
+test "once a period closes, a save doesn't show who used which category" {
+  saves = [("view", "share"), ("share", "view")].map(((anns, bos)) => {
+    var run = Run.new(exact)
+    _ = run.add("ann", 0, 1, anns)
+    _ = run.add("bo", 0, 1, bos)
+    close_until(edit run, 1)
+    run.save()
+  })
+
+  expect saves[0] == saves[1]
 }
 
 test "a contribution has to name one of the plan's categories, and other refusals come first" {
@@ -85,7 +153,7 @@ test "the error grows with the square root of the count of categories" {
 }
 
 test "categories from outside can be checked" {
-  expect CategoryName.of("") is none
+  expect CategoryName.of("") is none and Limit.of(0) is none
   expect Categories.of([Category { name: "a" }, Category { name: "a" }]) is none
   expect Categories.of([Category { name: "a" }, Category { name: "A" }]) is some(categories)
     and Run.new(Plan { ..exact, categories }).plan.categories.size == 2

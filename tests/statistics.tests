@@ -94,7 +94,13 @@ test "late in a long run, the noise is still even, unrelated and of the size tha
 
 test "categories get separate noise, so a sum or a difference has the error that's stated" {
   names = List.filled_by(20, index => "feature {index}")
-  plan = Plan { periods: 28, cap: 10, epsilon: 1, categories: names.map(name => Category { name }) }
+  plan = Plan {
+    periods: 28,
+    cap: 10,
+    epsilon: 1,
+    categories: names.map(name => Category { name, limit: 1 }),
+  }
+
   var rng = random.new(6), runs = List<Run>()
   for _ in 0..run_count {
     var run = Run.new(plan)
