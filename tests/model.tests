@@ -1,24 +1,36 @@
 // Compares a Run with a plain list of contributions, over generated calls.
 
 import random
-import totals { Estimate, Plan, Run }
+import totals { Categories, Category, Estimate, Plan, Run }
 
 type Person = ann | bo | cy
+type Feature = view | download | share
 type Small = Int where -1 <= it <= 13
-type Step = add(Person, Small, Small) | close(Small) | close_next | restart
+type Step = add(Person, Feature?, Small, Small) | close(Small) | close_next | restart
 type Horizon = Int where 1 <= it <= 12
 type SmallCap = Int where 1 <= it <= 9
+type SmallLimit = Int where 1 <= it <= 4
 
-data Entry { person: Person, period: Int, amount: Int }
+data Entry { person: Person, name: Text?, period: Int, amount: Int }
 type Model { plan: Plan, entries: List<Entry> = [], closed: Int = 0 }
 
-// Counts a unit at a time, until the person has reached the cap.
-fn Model.add(edit self, person: Person, period: Int, amount: Int) -> Int? {
+// Counts a unit at a time, until the person has reached the cap or the limit.
+fn Model.add(edit self, person: Person, name: Text?, period: Int, amount: Int) -> Int? {
   if period < @closed or period >= @plan.periods or amount < 0 { return none }
-  earlier = @entries.filter(entry => entry.person == person).sum(entry => entry.amount)
+  category = @plan.categories.first_where(listed => listed.name == name)
+  if category is none and (name is not none or @plan.categories.size > 0) { return none }
+
+  theirs = @entries.filter(entry => entry.person == person)
+  earlier = theirs.sum(entry => entry.amount)
+  here =
+    theirs.filter(entry => entry.name == name and entry.period == period).sum(entry => entry.amount)
   var counted = 0
-  while counted < amount and earlier + counted < @plan.cap { counted += 1 }
-  @entries.push(Entry { person, period, amount: counted })
+  while counted < amount and earlier + counted < @plan.cap {
+    if category?.limit is some(limit) and here + counted >= limit { break }
+    counted += 1
+  }
+
+  @entries.push(Entry { person, name, period, amount: counted })
   counted
 }
 
@@ -33,8 +45,14 @@ fn Model.total(self, start: Int, end: Int) -> Int? {
   @entries.filter(entry => start <= entry.period < end).sum(entry => entry.amount)
 }
 
-fn try_add(edit run: Run, person: Person, period: Int, amount: Int) -> Int? {
-  run.add(person.name, period, amount) catch _ { return none }
+fn Model.total_of(self, name: Str, start: Int, end: Int) -> Int {
+  @entries
+    .filter(entry => entry.name == name and start <= entry.period < end)
+    .sum(entry => entry.amount)
+}
+
+fn try_add(edit run: Run, person: Person, name: Text?, period: Int, amount: Int) -> Int? {
+  run.add(person.name, period, amount, name) catch _ { return none }
 }
 
 fn try_close(edit run: Run, period: Int, edit rng: random.Rng) -> Bool {
@@ -46,14 +64,33 @@ fn try_estimate(run: Run, start: Int, end: Int) -> Estimate? {
   run.estimate(start, end) catch _ { return none }
 }
 
+fn expect_same_breakdown(run: Run, empty: Run, model: Model, start: Int, end: Int) {
+  (lines, noises) = (run.breakdown(start, end), empty.breakdown(start, end))
+  expect lines.size == model.plan.categories.size
+  var chosen = List<Text>(), sum: i128 = 0
+  for at, line in reverse lines {
+    expect line.name == model.plan.categories[at].name
+    expect line.total == model.total_of(line.name, start, end) + noises[at].total
+    chosen = chosen + [line.name] + chosen
+    sum += line.total
+    expect run.estimate_of(chosen, start, end).total == sum
+  }
+
+  if not lines.is_empty() {
+    expect run.estimate(start, end) == run.estimate_of(chosen, start, end)
+  }
+}
+
 // A run with the same bits and no contributions has the same noise, so the difference is exact.
 fn expect_agreement(plan: Plan, steps: [Step], seed: Int) {
   var model = Model { plan }, first_answers = Map<(Int, Int), Estimate>()
   var run = Run.new(plan), rng = random.new(seed)
   var empty = Run.new(plan), same_rng = random.new(seed)
   for step in steps {
-    if step is :add(person, period, amount) {
-      expect try_add(edit run, person, period, amount) == model.add(person, period, amount)
+    if step is :add(person, feature, period, amount) {
+      name = feature.map(named => Text(named.name))
+      expect try_add(edit run, person, name, period, amount)
+        == model.add(person, name, period, amount)
     } else if step is :restart {
       run = Run.restore(run.save())
     } else {
@@ -70,6 +107,7 @@ fn expect_agreement(plan: Plan, steps: [Step], seed: Int) {
         if answer is some(estimate) and exact is some(total) {
           expect estimate.total == total + empty.estimate(start, end).total
           expect estimate == first_answers.get_or_insert((start, end), estimate)
+          expect_same_breakdown(run, empty, model, start, end)
         }
       }
     }
@@ -82,15 +120,32 @@ test "every answer is the model's total plus noise that ignores the data, and ne
   steps: List<Step>,
   seed: Int,
 ) {
+  unnamed = steps.map(step => match step {
+    :add(person, _, period, amount) => Step.add(person, none, period, amount)
+    else => step
+  })
+
   to_the_end = List.filled(periods, Step.close_next)
-  expect_agreement(Plan { periods, cap, epsilon: 1 }, steps + to_the_end, seed)
+  expect_agreement(Plan { periods, cap, epsilon: 1 }, unnamed + to_the_end, seed)
+}
+
+test "the same holds with any categories and limits" (
+  periods: Horizon,
+  cap: SmallCap,
+  limits: Map<Feature, SmallLimit?>,
+  steps: List<Step>,
+  seed: Int,
+) {
+  categories = limits.map((feature, limit) => Category { name: feature.name, limit })
+  to_the_end = List.filled(periods, Step.close_next)
+  expect_agreement(Plan { periods, cap, epsilon: 1, categories }, steps + to_the_end, seed)
 }
 
 test "the same holds when every period is busy" (seed: Int) {
   var rng = random.new(seed), steps = List<Step>()
   for period in 0..12 {
     for person in Person.all {
-      steps.push(:add(person, rng.between(period, 12), rng.between(0, 4)))
+      steps.push(:add(person, none, rng.between(period, 12), rng.between(0, 4)))
     }
 
     steps.push(:close_next)
@@ -98,4 +153,25 @@ test "the same holds when every period is busy" (seed: Int) {
   }
 
   expect_agreement(Plan { periods: 12, cap: 15, epsilon: 0.5 }, steps, seed)
+}
+
+test "and when people keep running into the limits of several open periods" (seed: Int) {
+  categories: Categories = [
+    Category { name: "view", limit: 2 },
+    Category { name: "download" },
+    Category { name: "share", limit: 1 },
+  ]
+
+  var rng = random.new(seed), steps = List<Step>()
+  for period in 0..5 {
+    for _ in 0..25 {
+      (person, feature) = (Person.all[rng.below(3)], Feature.all[rng.below(3)])
+      steps.push(:add(person, feature, period + rng.below(3), rng.below(3)))
+      if rng.chance(0.1) { steps.push(:restart) }
+    }
+
+    steps.push(:close_next)
+  }
+
+  expect_agreement(Plan { periods: 5, cap: 20, epsilon: 0.5, categories }, steps, seed)
 }
