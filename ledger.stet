@@ -103,6 +103,9 @@ pub fn Ledger.add(edit self, contributor: Str, column: Int, period: Int, amount:
 
   claim @cap == old @cap and @limits() == (old self).limits() and @closed() == (old self).closed()
 
+  proof sum_bounds(@spent.values(), each => each, 0, 1 << 63)
+  prove @tallies[column].overall <= @spent.values().sum()
+
   // A contributor who is already known is looked up just once, which is a quarter faster.
   if edit @spent.get(contributor) is some(spent) {
     counted = @tallies[column].add(contributor, period, min(amount, @cap - spent))
@@ -141,4 +144,34 @@ pub spec fn Ledger.counted_in(self, column: Int, period: Int) -> Int {
 pub spec fn Ledger.used_by(self, contributor: Str, column: Int, period: Int) -> Int {
   if period < 0 or period > Int.max_value() { return 0 }
   if 0 <= column < @tallies.size { @tallies[column].used_by(contributor, period) } else { 0 }
+}
+
+// Whether these are some of the first `count` columns, in order and once each.
+pub spec fn are_columns(columns: [Int], count: Int) -> Bool {
+  columns.strictly_sorted((a, b) => a < b) and every column in columns { 0 <= column < count }
+}
+
+pub spec fn Ledger.overall_of(self, columns: [Int]) -> Int {
+  columns.sum(column => @tallies.get(column)?.overall else 0)
+}
+
+// Any columns together hold no more than the contributors have spent.
+pub proof fn columns_fit(ledger: Ledger, columns: [Int], count: Int) {
+  require are_columns(columns, count) and 0 <= count <= ledger.columns()
+  decreases count
+  claim ledger.overall_of(columns)
+    <= ledger.tallies[..count].sum(tally => tally.overall)
+    <= 1 << 119
+
+  if columns.last() is some(last) { columns_fit(ledger, columns[..columns.size - 1], last) }
+}
+
+pub proof fn copy_is_identical(a: Ledger, b: Ledger) {
+  require bytes.is_copy(a, b)
+  claim identical(a, b)
+
+  maps_go_by_entries()
+  prove every column, one in a.tallies { identical(one, b.tallies[column]) } by {
+    tally.copy_is_identical(one, b.tallies[column])
+  }
 }

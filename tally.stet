@@ -180,3 +180,10 @@ proof fn totals_fit(tally: Tally) {
   claim every total in tally.running { total <= tally.overall }
   claim every _, total in tally.open { 0 <= total <= tally.overall }
 }
+
+pub proof fn copy_is_identical(a: Tally, b: Tally) {
+  require bytes.is_copy(a, b)
+  claim identical(a, b)
+
+  maps_go_by_entries()
+}

@@ -12,7 +12,7 @@ pub module
 import bytes { Bytes }
 import crc
 import ./blocks { Block }
-import ./ledger { Ledger }
+import ./ledger { Ledger, copy_is_identical }
 import ./noise
 import ./tally { Tally }
 import ./tree { Tree }
@@ -33,7 +33,7 @@ pub data Category {
 }
 
 // No name is repeated. Names are compared byte for byte.
-pub type Categories = List<Category> where it.is_empty() or names_of(it).size == it.size
+pub type Categories = List<Category> where it.is_empty() or has_distinct_names(it)
 
 // What's fixed before a run begins. Choose it without looking at the data.
 pub data Plan {
@@ -342,7 +342,7 @@ pub fn Run.estimate_of(self, chosen: [Text], start: Int, end: Int) -> Estimate f
   }
 
   @check_closed(start, end)
-  @estimate_columns(find_columns(@names, chosen), start, end)
+  @estimate_columns(@plan.find_columns(@names, chosen), start, end)
 }
 
 // Returns every category's own estimate, in the plan's order.
@@ -389,7 +389,7 @@ pub fn Plan.standard_error_of(self, chosen: [Text], start: Int, end: Int) -> F64
   claim if succeeds { @is_error(result, @columns_of(chosen).size, start, end) }
 
   @check_range(start, end)
-  columns = find_columns(names_of(@categories), chosen)
+  columns = @find_columns(names_of(@categories), chosen)
   @error_of_draws(columns.size * blocks.cover(start, end).size)
 }
 
@@ -410,14 +410,23 @@ pub fn Run.restore(saved: [u8]) -> Run fails Refusal {
     if is_save_of(saved, run) { succeeds and identical(result, run) }
   }
 
-  proof maps_go_by_entries()
-
   // Without the checksum, a damaged number could change an answer, or give someone more of the cap.
   checksum = saved.be32(saved.size - 4) else fail :damaged
   body = saved[..saved.size - 4]
   if crc.crc32(0, body) != checksum { fail :damaged }
 
-  SavedRun { plan, ledger, trees } = bytes.try_decode<SavedRun>(body) else fail :damaged
+  restored = Run.from_parts(bytes.try_decode<SavedRun>(body) else fail :damaged)
+  prove every run: Run {
+    if is_save_of(saved, run) { identical(restored, run) }
+  } by {
+    parts_make_the_run(restored, run)
+  }
+
+  restored
+}
+
+fn Run.from_parts(take parts: SavedRun) -> Run fails Refusal {
+  SavedRun { plan, ledger, trees } = take parts
   if ledger.cap != plan.cap or ledger.limits() != plan.limits() { fail :damaged }
   if ledger.closed() > plan.periods { fail :damaged }
   if not (trees.size == ledger.columns() == plan.columns()) { fail :damaged }
@@ -452,20 +461,61 @@ fn Run.close_with(edit self, noises: [noise.Noise]) {
   @ledger.close_next()
   end = @ledger.closed()
   levels = blocks.top_level_at(end) + 1
-  for column, edit tree in @trees {
-    var row = List<i128>()
-    for level in 0..levels {
-      exact = @ledger.total(column, Block { end, level }.start(), end)
-      row.push(exact + noises[column * levels + level])
+  for column in 0..@trees.size {
+    invariant @trees.size == old @trees.size
+    invariant every later in column..@trees.size { @trees[later] == (old @trees)[later] }
+    invariant every done in 0..column {
+      @trees[done].rows.size == end
+        and @trees[done].rows[..end - 1] == (old @trees)[done].rows
+        and @trees[done].is_within_noise_of(@ledger.overall(done))
     }
 
-    tree.push(row)
+    invariant every done in 0..column {
+      every level in 0..levels {
+        @trees[done].value_of(Block { end, level })
+          == @ledger.total(done, end - (1 << level), end) + noises[done * levels + level]
+      }
+    }
+
+    push_row(edit @trees[column], @ledger, column, noises[column * levels..(column + 1) * levels])
   }
+
+  prove every column in 0..@plan.columns() {
+    every start in 0..=end {
+      @counted_over(column, start, end) == @ledger.total(column, start, end)
+    }
+  } by {
+    periods_add_up(self, column, start, end)
+  }
+}
+
+// Gives a column's tree the blocks that end with the period that the ledger has just closed.
+fn push_row(edit tree: Tree, ledger: Ledger, column: Int, noises: [noise.Noise]) {
+  spec closed = ledger.closed()
+
+  require 0 <= column < ledger.columns() and ledger.closed() == tree.rows.size + 1
+  require noises.size == blocks.top_level_at(ledger.closed()) + 1
+  proved require tree.is_within_noise_of(ledger.overall(column))
+  claim tree.is_within_noise_of(ledger.overall(column))
+  claim tree.rows.size == closed and tree.rows[..closed - 1] == old tree.rows
+  claim every level, added in noises {
+    tree.value_of(Block { end: closed, level })
+      == ledger.total(column, closed - (1 << level), closed) + added
+  }
+
+  end = ledger.closed()
+  var row = List<i128>()
+  for level, block_noise in noises {
+    exact = ledger.total(column, Block { end, level }.start(), end)
+    row.push(exact + block_noise)
+  }
+
+  tree.push(row)
 }
 
 fn Run.estimate_columns(self, columns: [Int], start: Int, end: Int) -> Estimate fails Refusal {
   require 0 <= start <= end <= @closed()
-  proved require every column in columns { 0 <= column < @plan.columns() }
+  proved require ledger.are_columns(columns, @plan.columns())
   claim if succeeds {
     @is_answer(result, columns, start, end)
   } else {
@@ -474,7 +524,12 @@ fn Run.estimate_columns(self, columns: [Int], start: Int, end: Int) -> Estimate 
 
   cover = blocks.cover(start, end)
   var total: i128 = 0
-  for column in columns {
+  for at, column in columns {
+    invariant total == columns[..at].sum(done => @noisy_over(done, start, end))
+    invariant max(total, -total) <= 126 * (@ledger.overall_of(columns[..at]) + at * (1 << 100))
+
+    proof tree.sum_is_bounded(@trees[column], cover, @ledger.overall(column))
+    proof ledger.columns_fit(@ledger, columns[..at + 1], @plan.columns())
     total = total.checked_add(@trees[column].total(cover)) else fail :damaged
   }
 
@@ -486,6 +541,14 @@ fn Run.estimate_columns(self, columns: [Int], start: Int, end: Int) -> Estimate 
   }
 
   Estimate { total, standard_error: @plan.error_of_draws(columns.size * cover.size) }
+}
+
+fn has_distinct_names(categories: [Category]) -> Bool {
+  claim result == categories.all_distinct(category => category.name)
+
+  sorted = categories.sorted_by(category => category.name[..])
+  proof permutation_distinct(sorted, categories, category => category.name)
+  every at in 1..sorted.size { sorted[at - 1].name < sorted[at].name }
 }
 
 fn names_of(categories: [Category]) -> Set<Text> {
@@ -502,10 +565,29 @@ fn Run.find_column(self, category: Str?) -> Int? {
 }
 
 // Returns the chosen names' columns, in order and once each.
-fn find_columns(names: Set<Text>, chosen: [Text]) -> List<Int> fails Refusal {
+fn Plan.find_columns(self, names: Set<Text>, chosen: [Text]) -> List<Int> fails Refusal {
+  proved require is_index_of(names, @categories)
+  claim if @lists_all(chosen) { succeeds } else { fails :unknown_category }
+  claim if succeeds {
+    result == @columns_of(chosen) and ledger.are_columns(result, @categories.size)
+  }
+
   var columns = chosen.map(name => names.position(name) else fail Refusal.unknown_category)
   columns.sort()
   columns.dedup()
+  spec listed = @columns_of(chosen)
+  prove every column in columns {
+    0 <= column < @categories.size and chosen.has(@categories[column].name)
+  }
+
+  prove every name in chosen { names.position(name) is some(column) and columns.has(column) }
+  prove every column, category in @categories { names.position(category.name) == column }
+  prove every column in columns { listed.has(column) } by {
+    prove range_list(0, @categories.size)[column] == column
+  }
+
+  prove every column in listed { columns.has(column) }
+  proof same_members_sorted(columns, listed, (a, b) => a < b)
   columns
 }
 
@@ -623,7 +705,8 @@ spec fn Run.is_answer(self, answer: Estimate, columns: [Int], start: Int, end: I
 // An answer has a separate draw for each block of each of its columns, so their variances add up.
 spec fn Plan.is_error(self, error: F64, columns: Int, start: Int, end: Int) -> Bool {
   draws = columns * blocks.covering(start, end).size
-  identical(error, F64(draws).sqrt() * @noise_scale().standard_deviation())
+  0 <= draws <= Int.max_value()
+    and identical(error, F64(draws).sqrt() * @noise_scale().standard_deviation())
 }
 
 spec fn is_index_of(names: Set<Text>, categories: [Category]) -> Bool {
@@ -656,4 +739,14 @@ proof fn blocks_add_up(run: Run, column: Int, start: Int, end: Int) {
     periods_add_up(run, column, middle, end)
     periods_add_up(run, column, start, end)
   }
+}
+
+proof fn parts_make_the_run(a: Run, b: Run) {
+  require a.plan == b.plan and bytes.is_copy(a.ledger, b.ledger) and a.trees == b.trees
+  claim identical(a, b)
+
+  maps_go_by_entries()
+  copy_is_identical(a.ledger, b.ledger)
+  prove identical(a.names.items(), b.names.items())
+  prove identical(a.names, b.names)
 }

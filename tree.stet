@@ -60,3 +60,10 @@ pub spec fn Tree.value_of(self, block: Block) -> Int {
 }
 
 pub spec fn Tree.sum_of(self, chosen: [Block]) -> Int { chosen.sum(block => @value_of(block)) }
+
+pub proof fn sum_is_bounded(tree: Tree, cover: [Block], most: Total) {
+  require tree.is_within_noise_of(most) and cover.size <= 126
+  claim -126 * (1 << 100) <= tree.sum_of(cover) <= 126 * (most + (1 << 100))
+
+  sum_bounds(cover, block => tree.value_of(block), -(1 << 100), most + (1 << 100))
+}

@@ -23,7 +23,7 @@ pub data Category {
   name: CategoryName,
   limit: Limit? = none,
 }
-pub type Categories = List<Category> where it.is_empty() or names_of(it).size == it.size
+pub type Categories = List<Category> where it.is_empty() or has_distinct_names(it)
 pub data Plan {
   periods: Periods,
   cap: Cap,
