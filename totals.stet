@@ -115,6 +115,18 @@ pub unique type Run {
       }
       and every contributor: Text { @spent_by(contributor) >= (old self).spent_by(contributor) }
   }
+  // Nor does one give back any of an open period's limit.
+  claim every pub method {
+    every contributor: Text {
+      every column: Int {
+        every period: Int {
+          period < @closed()
+            or @used_by(contributor, column, period)
+              >= (old self).used_by(contributor, column, period)
+        }
+      }
+    }
+  }
   // Nor does one close a period on bits that repeat one word.
   claim every pub method {
     if @closed() > (old self).closed() { noise.words_differed() }
@@ -123,6 +135,7 @@ pub unique type Run {
 // Only `add` and `save` tell a caller about the contributions. `close` reads their totals just
 // to add noise, and `restore` to check the save that it's given. No other call, even one that's
 // added later, may read them. test/interface.sh covers the routes that these claims can't name.
+claim never uses Ledger.add except [Run.add]
 claim never uses Ledger.spent_by except [Run.add]
 claim never uses Tally.used_by except [Run.add]
 claim never uses Tally.open_total except [Run.add]
@@ -312,7 +325,10 @@ pub fn Run.close(edit self, period: Int, random_bits: fn() -> u64) fails Refusal
 // `end`, which all have to be closed.
 pub fn Run.estimate(self, start: Int, end: Int) -> Estimate fails Refusal {
   claim (succeeds or fails :damaged) == (0 <= start <= end <= @closed())
-  claim if fails :damaged { @plan.categories.size > columns_sure_to_fit }
+  claim if 0 <= start <= end <= @closed() {
+    (fails :damaged) == @overflows(range_list(0, @plan.columns()), start, end)
+  }
+
   claim if @range_refusal(start, end) is some(reason) { fails (reason) }
 
   claim if succeeds {
@@ -332,7 +348,10 @@ pub fn Run.estimate_of(self, chosen: [Text], start: Int, end: Int) -> Estimate f
   spec is_closed = 0 <= start <= end <= @closed()
 
   claim (succeeds or fails :damaged) == (is_closed and @plan.lists_all(chosen))
-  claim if fails :damaged { @plan.columns_of(chosen).size > columns_sure_to_fit }
+  claim if is_closed and @plan.lists_all(chosen) {
+    (fails :damaged) == @overflows(@plan.columns_of(chosen), start, end)
+  }
+
   claim (fails :unknown_category) == (is_closed and not @plan.lists_all(chosen))
   claim if @range_refusal(start, end) is some(reason) { fails (reason) }
 
@@ -516,16 +535,18 @@ fn push_row(edit tree: Tree, ledger: Ledger, column: Int, noises: [noise.Noise])
 fn Run.estimate_columns(self, columns: [Int], start: Int, end: Int) -> Estimate fails Refusal {
   require 0 <= start <= end <= @closed()
   proved require ledger.are_columns(columns, @plan.columns())
-  claim if succeeds {
-    @is_answer(result, columns, start, end)
-  } else {
-    fails :damaged and columns.size > columns_sure_to_fit
-  }
+  claim if succeeds { @is_answer(result, columns, start, end) } else { fails :damaged }
+
+  claim fails == @overflows(columns, start, end)
 
   cover = blocks.cover(start, end)
   var total: i128 = 0
   for at, column in columns {
     invariant total == columns[..at].sum(done => @noisy_over(done, start, end))
+    invariant every count in 0..=at {
+      fits(columns[..count].sum(done => @noisy_over(done, start, end)))
+    }
+
     invariant max(total, -total) <= 126 * (@ledger.overall_of(columns[..at]) + at * (1 << 100))
 
     proof tree.sum_is_bounded(@trees[column], cover, @ledger.overall(column))
@@ -612,6 +633,9 @@ internal fn Plan.columns(self) -> Int { max(@categories.size, 1) }
 
 // Returns each column's limit.
 internal fn Plan.limits(self) -> List<Limit?> {
+  claim result.size == max(@categories.size, 1)
+  claim every column, limit in result { limit == @categories.get(column)?.limit }
+
   if @categories.is_empty() { [none] } else { @categories.map(category => category.limit) }
 }
 
@@ -679,9 +703,9 @@ pub spec fn Run.noisy_over(self, column: Int, start: Int, end: Int) -> Int {
   @trees.get(column)?.sum_of(blocks.covering(start, end)) else 0
 }
 
-// Whether each column has a noisy total for the 2^level periods just before `end`.
-internal spec fn Run.has_block(self, end: Int, level: Int) -> Bool {
-  1 <= end <= @closed() and 0 <= level < @trees[0].rows[end - 1].size
+// Whether a column's tree holds a noisy total for the 2^level periods just before `end`.
+internal spec fn Run.has_block(self, column: Int, end: Int, level: Int) -> Bool {
+  @trees.get(column)?.rows.get(end - 1) is some(row) and 0 <= level < row.size
 }
 
 spec fn Run.noise_in(self, column: Int, block: Block) -> Int {
@@ -708,6 +732,15 @@ spec fn Plan.is_error(self, error: F64, columns: Int, start: Int, end: Int) -> B
   0 <= draws <= Int.max_value()
     and identical(error, F64(draws).sqrt() * @noise_scale().standard_deviation())
 }
+
+// Whether there are so many columns, with such large totals, that an i128 can't add them up.
+internal spec fn Run.overflows(self, columns: [Int], start: Int, end: Int) -> Bool {
+  columns.size > columns_sure_to_fit and not every count in 0..=columns.size {
+    fits(columns[..count].sum(column => @noisy_over(column, start, end)))
+  }
+}
+
+spec fn fits(total: Int) -> Bool { i128.min_value() <= total <= i128.max_value() }
 
 spec fn is_index_of(names: Set<Text>, categories: [Category]) -> Bool {
   names.size == categories.size
