@@ -432,3 +432,18 @@ test "each category's blocks get the next draws, at the scale of a plan without 
     }
   }
 }
+
+test "a save can't bring in a bad name, or totals that nobody spent" {
+  var run = Run.new(with_categories(week, 2))
+  _ = run.add("ann", 0, 3, "feature 1")
+  good = run.save()
+  (from, to) = each(
+    ("feature 1", "feature 0"),
+    ("\x49feature 1", "\x40"),  // The name is empty.
+    ("ann\x03", "ann\x02"),
+  )
+
+  var saved = good[..good.size - 4].replace(from, to)
+  saved.put_be32(crc.crc32(0, saved))
+  expect Run.restore(saved) fails :damaged
+}
