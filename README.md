@@ -27,39 +27,85 @@ fn main() {
 
 demo/main.stet is a longer example. Build it with `stet build demo/main.stet -o tmp/demo`.
 
-A `Plan` is fixed for the whole run. Choose it without looking at the data. Each field has to be
-above 0, so check a number from outside with `Periods.of`, `Cap.of` or `Epsilon.of`.
+A `Plan` is fixed for the whole run. Choose it without looking at the data. Each number has to be
+above 0, so check one from outside with `Periods.of`, `Cap.of` or `Epsilon.of`.
 `Millionths.read` turns text into a number for the last.
 
 | Field | What it is |
 |-|-|
 | `periods` | The horizon. Periods are numbered from 0 to `periods - 1`. |
-| `cap` | The most that one contributor can add, over all periods together. |
+| `cap` | The most that one contributor can add, over all categories and periods together. |
 | `epsilon` | The privacy budget, to six decimal places. Any set of answers is at most e^epsilon times as likely with one contributor as without them, and the other way round. |
+| `categories` | An optional list of what to break the totals down by. See "Categories". |
 
 | Call | What it does |
 |-|-|
 | `Run.new(plan)` | Starts a run with every period open. |
-| `run.add(contributor, period, amount = 1)` | Adds to any open period as much as the contributor's cap has room for, and returns how much that was. |
-| `run.close(period, random_bits)` | Closes the earliest open period. Each call of `random_bits` returns a `u64`. |
+| `run.add(contributor, period, amount = 1, category = none)` | Adds to any open period as much as the contributor's cap and the category's limit both have room for, and returns how much that was. |
+| `run.close(period, random_bits)` | Closes the earliest open period, in every category. Each call of `random_bits` returns a `u64`. |
 | `run.closed()` | Returns how many periods have closed. |
-| `run.estimate(start, end)` | Returns the noisy `total` and the `standard_error` of the closed periods from `start` up to but not including `end`. The total is an `i128`, and noise can make it negative. |
-| `plan.standard_error(start, end)` | Returns that error before there's any data, to help you choose a plan. |
-| `run.save()`, `Run.restore(bytes)` | Carry a run across a restart. |
+| `run.estimate(start, end)` | Returns the noisy `total` and the `standard_error` of the closed periods from `start` up to but not including `end`, over all categories. The total is an `i128`, and noise can make it negative. |
+| `run.estimate_of(chosen, start, end)` | Returns the same for a list of categories' names. A name given twice counts once, and an empty list gives 0 with no error. |
+| `run.breakdown(start, end)` | Returns every category's `name`, `total` and `standard_error`, in the plan's order. It's empty if the plan has none. |
+| `plan.standard_error(start, end)`, `plan.standard_error_of(chosen, start, end)` | Return those errors before there's any data, to help you choose a plan. |
+| `run.save()`, `Run.restore(bytes)` | Carry a run across a restart. Earlier saves still restore, but a version from before categories can't read a new save, even of a plan that has none. |
 
 A call that's refused fails with a `Refusal`, such as `:still_open` or `:beyond_horizon`, and changes
 nothing.
 
 **Bits that repeat one word are refused.** If every word that a close reads is the same, as with
 `() => word`, it fails with `:not_random`, and you can then close that period with proper bits. The
-other refusals come first. Any two words that differ are enough to pass this check. A close also
-fails with `:not_random` where stuck bits would otherwise hang it. By a calculation on paper, fair
-bits are refused, for either reason, in less than one close in 2^500.
+other refusals come first. Any two words that differ, in any of the categories' draws, are enough to
+pass this check. A close also fails with `:not_random` where stuck bits would otherwise hang it. By
+a calculation on paper, fair bits are refused, for either reason, in less than one close in 2^500.
 
 **The error.** Each block's noise is discrete Laplace, with a scale of cap × levels / epsilon, where
 levels is 1 + ⌊log₂ periods⌋. At a scale of 1 or more, the standard error is about 1.4 × that
 scale × √(blocks in the range), and up to 3 answers in 100 are more than three of those from the
 capped total. At a smaller scale it can be 1 in 10. The error doesn't cover what the cap dropped.
+
+## Categories
+A plan may list categories, such as features or countries. They share one cap and one epsilon. A
+category's `limit` is the most that one contributor can add to it in one period, so that a busy one
+doesn't use up the cap. This counts each person once a day in each feature:
+
+```stet
+import privacy/totals { Category, Plan, Run }
+
+fn main() {
+  var run = Run.new(Plan {
+    periods: 28,
+    cap: 10,
+    epsilon: 1,
+    categories: [Category { name: "view", limit: 1 }, Category { name: "export", limit: 1 }],
+  })
+
+  for user in 0..5000 {
+    for _ in 0..20 { _ = run.add("user {user}", 0, category: "view") }
+    if user % 5 == 0 { _ = run.add("user {user}", 0, category: "export") }
+  }
+
+  run.close(0, () => Random.bytes(8).load_le64(0))
+
+  // This is 5,000 for view and 1,000 for export, each give or take 71.
+  for line in run.breakdown(0, 1) {
+    Console.print("{line.name}: {line.total}, give or take {line.standard_error.to_fixed(0)}")
+  }
+}
+```
+
+- **Each contribution names a category,** if the plan has any. One that doesn't, and any call with a
+  name that isn't in the plan, fails with `:unknown_category`. The other refusals come first. Names
+  are compared byte for byte.
+- **What doesn't count uses up neither the cap nor the limit.** Each open period has its own
+  allowance, and a limit may exceed the cap.
+- **The error of a sum grows with the number of categories.** Each has its own noise, as large as
+  in the same plan without categories, so the sum of four has twice the error of one, and the sum of
+  n has √n times as much. That goes for `estimate` too, which sums them all.
+- **The error doesn't cover what a limit dropped.**
+- **Check categories from outside** with `CategoryName.of(text)`, `Limit.of(number)` and
+  `Categories.of(list)`. They return none for an empty name, a limit below 1 and a repeated name,
+  which no plan can hold.
 
 ## What you have to do
 - **Supply secret, fresh bits,** as the example does. Anyone who can guess them can subtract the
@@ -70,9 +116,11 @@ capped total. At a smaller scale it can be 1 in 10. The error doesn't cover what
 - **Keep epsilon small.** Any value above 0 is accepted, so that a service can test itself on exact
   totals, but a plan with a very large one hides nothing. Once epsilon is 5 × cap × levels, 98
   blocks in 100 have no noise at all, and from 1,000 × cap × levels none has any.
+- **Choose the categories without looking at the data.** A breakdown lists them all, so a name that's
+  there because someone used it gives that away.
 - **Give each person one key.** Keys are compared byte for byte, and each has its own cap.
-- **Publish only estimates.** What `add` returns, what `save` returns and how long any call
-  takes aren't protected. Close periods on a schedule that doesn't depend on the data.
+- **Publish only estimates and breakdowns.** What `add` returns, what `save` returns and how long
+  any call takes aren't protected. Close periods on a schedule that doesn't depend on the data.
 - **Close each period once.** Store `run.save()` after a close and before you publish from that
   period, and carry on only from the latest save, in one process. Closing a period again from an
   older save, or starting a second run on the same data, spends epsilon again.
@@ -83,26 +131,36 @@ memory or whose `random_bits` panics, and those about draws assume that `random_
 close a run.
 
 **Totals and answers**
-- A contribution to an open period counts in that period, up to what's left of its contributor's
-  cap. Leaving out all of one person's contributions changes the capped total of any range by no
-  more than the cap.
-- Once a range has been answered, it gives the same answer after any further `add` and `close`
+- A contribution to an open period counts in that period and its own category, up to what's left of
+  its contributor's cap and of their limit there. Leaving out all of one person's contributions
+  changes the capped total of any range, over all categories, by no more than the cap, and a
+  category's total for one period by no more than its limit.
+- Once a range has been answered, it gives the same answers after any further `add` and `close`
   calls. No call that edits a run changes its plan or a closed block, or gives anyone back some of
-  the cap.
-- A range is answered exactly when it runs forward and all of its periods have closed. No period
-  beyond the horizon can be added to, closed or asked about.
-- Apart from `:not_random`, the reason why `add`, `close` or `estimate` is refused depends only on
-  its numbers, the horizon and how many periods have closed, and never on earlier contributions.
-- An answer is the capped total of just its own periods, plus the noise of the blocks that make it
-  up.
+  the cap or of an open period's limit.
+- A question is answered exactly when its range runs forward, all of its periods have closed and all
+  of its names are in the plan. No period beyond the horizon can be added to, closed or asked about.
+- Apart from `:not_random`, the reason why a contribution, a close or a question is refused depends
+  only on its arguments, the plan and how many periods have closed, and never on earlier
+  contributions.
+- Those last two have one exception. A question that sums more than 524,288 categories fails with
+  `:damaged` if their noisy totals overflow an `i128`. On paper, only rigged bits or a forged save
+  could bring that about.
+- An answer is the capped total of just its own periods and categories, plus the noise of the blocks
+  that make it up.
+- A breakdown lists every category in the plan's order, and the total of any of them is exactly the
+  sum of their lines.
 - A refused `add` or `close` changes nothing, and restoring a save gives the same run.
-- No call panics and no sum overflows, whatever bytes the run was restored from. A save is only
+- All the categories have closed the same periods, and no run holds a record of who used a closed
+  period's limits. It still holds how much of the cap each contributor has spent.
+- No call panics and no sum wraps round, whatever bytes the run was restored from. A save is only
   accepted if its exact totals add up to what its contributors have spent.
 
 **The noise**
-- Each block gets a draw of its own as it closes, at a scale of exactly cap × levels / epsilon.
-- That scale is enough. Leaving out one person changes the capped totals of all the blocks, added
-  together, by no more than epsilon × the scale.
+- Each block of each category gets a draw of its own as it closes, at a scale of exactly
+  cap × levels / epsilon.
+- That scale is enough for all the categories at once. Leaving out one person changes the capped
+  totals of all their blocks, added together, by no more than epsilon × the scale.
 - Each word that the sampler reads comes from a call of `random_bits` of its own, unchanged.
 - No public method closes a period unless the sampler has read two words that differ.
 - The sampler takes each step of its algorithm exactly, at every scale, and never trims a value or
@@ -110,7 +168,8 @@ close a run.
   sampler's loops has run for 1,000 rounds, or all of its blocks were drawn from one repeated word.
   The sampler is given the plan's scale and the caller's bits, so contributions play no part in
   that.
-- The stated error is √(blocks in the range) × the figure for one draw. That figure is only tested.
+- The stated error is √(blocks in the range × categories in the sum) × the figure for one draw,
+  where a plan without categories counts as one. That figure is only tested.
 
 The laws about whole runs are in proved.stet, and the sampler's steps are in noise.stet.
 
@@ -119,40 +178,45 @@ The laws about whole runs are in proved.stet, and the sampler's steps are in noi
   the sampler's steps give discrete Laplace noise is from Canonne, Kamath and Steinke (2020), and
   that such noise hides a person is the usual argument (Dwork, Naor, Pitassi and Rothblum, 2010).
   Tests compare the noise with its formula, measure it early and late in a run of 65,536 periods,
-  and measure that the best attack on a small run gains a factor of about e^epsilon.
+  and measure that the best attack on a small run gains a factor of about e^epsilon, with or without
+  categories.
 - **The far tail** is tested with chosen bits, which lead draws to values of either sign out to
   1,000 times the scale. A draw gives up after 1,000 rounds rather than go further. By a
-  calculation on paper, fair bits make a close give up less than once in 2^540. A close that doesn't
-  give up reads at least nine words, so fair ones are all the same at most once in 2^512. These
-  refusals are an exception to the e^epsilon bound, though a negligible one unless epsilon is in the
-  hundreds.
+  calculation on paper, fair bits make a close give up less than once in 2^540 for each category. A
+  close that doesn't give up reads at least nine words, so fair ones are all the same at most once
+  in 2^512. These refusals are an exception to the e^epsilon bound, though a negligible one unless
+  epsilon is in the hundreds.
 - **The standard error.** One draw's figure is compared with the distribution's, from tiny scales to
   the largest. The count of blocks is compared with a separate count for every range of a year, and
-  the real error is measured over a thousand year-long runs and thousands of week-long ones.
+  the real error is measured over a thousand year-long runs and thousands of week-long ones. So
+  is that of sums and differences of 20 categories.
 - **Saves.** Tests show that a save from the first version still restores, and that a damaged one is
   refused. The checksum catches accidents, and not tampering: a forged save whose numbers agree is
   accepted.
 - **Misuse.** test/misuse.sh shows that the compiler won't let an importer copy or print a run, read
   its ledger, change its plan or hand it ready-made noise.
 
-Memory grows with the contributors and the periods that are used, and not with the horizon. Ten
-million contributions from five million people over a million periods took about 10 seconds and
-550 MB, most of that time in getting random bits and drawing noise.
+Memory grows with the contributors, the closed periods × the categories, and the users of each open
+period's limits, and not with the horizon. Ten million contributions from five million people over a
+million periods took about 10 seconds and 550 MB, most of that time in getting random bits and
+drawing noise. A million categories over two periods, with a restart and seeded bits, took 3 seconds
+and 1.3 GB.
 
 ## If you add a call
 Apart from `add` and `save`, no call may tell its caller anything about the contributions but noisy
 totals of closed periods. Two checks keep a new call from doing so, under any name, and
-test/leaks.sh tries a dozen such edits against them.
+test/leaks.sh tries 14 such edits against them.
 
 - **The compiler** refuses any public call in totals.stet that reaches an exact total, open or
-  closed, or what a contributor has spent, through today's methods of the ledger or `bytes.encode`,
-  unless it goes through `add`, `close` or `save`.
+  closed, or what a contributor has used of the cap or a limit, through today's methods of the
+  ledger or `bytes.encode`, unless it goes through `add`, `close`, `save` or `restore`. The last
+  reads totals only to check the save that it's given.
 - **test/interface.sh** fails on any change to the calls, types and fields that an importer can use.
   That covers the other routes, such as a new method of the ledger, a comparison of two ledgers, or
   a call that passes on something from `add` or `save`. It can't tell a leak from a harmless call,
   so whoever adds a line to its list has to judge that.
 
-Neither follows the data inside `add`, `close` and `save`. What today's calls return is covered by
-the claims above, and that `close` asks for the same words whatever was contributed is only tested.
+Neither follows the data inside those four calls. What today's calls return is covered by the claims
+above, and that `close` asks for the same words whatever was contributed is only tested.
 Nothing stops an edit that also loosens these checks, or a caller who knows the bits from
 subtracting the noise.

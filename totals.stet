@@ -50,7 +50,7 @@ pub data Plan {
 pub data Estimate {
   // The capped total plus noise, which can make it negative.
   total: i128,
-  // The standard deviation of that noise. It doesn't cover what the cap dropped.
+  // The standard deviation of that noise. It doesn't cover what the cap or a limit dropped.
   standard_error: F64,
 }
 
