@@ -391,11 +391,6 @@ proof fn same_totals_same_sums(a: Run, b: Run, columns: [Int], start: Int, end: 
   }
 
   claim a.overflows(columns, start, end) == b.overflows(columns, start, end)
-
-  prove every count in 0..=columns.size {
-    columns[..count].sum(column => a.noisy_over(column, start, end))
-      == columns[..count].sum(column => b.noisy_over(column, start, end))
-  }
 }
 
 proof fn lines_add_up(run: Run, lines: [CategoryEstimate], chosen: [Text], start: Int, end: Int) {

@@ -568,7 +568,6 @@ fn has_distinct_names(categories: [Category]) -> Bool {
   claim result == categories.all_distinct(category => category.name)
 
   sorted = categories.sorted_by(category => category.name[..])
-  proof permutation_distinct(sorted, categories, category => category.name)
   every at in 1..sorted.size { sorted[at - 1].name < sorted[at].name }
 }
 
@@ -768,6 +767,8 @@ proof fn blocks_add_up(run: Run, column: Int, start: Int, end: Int) {
   if start < end {
     middle = blocks.last_block(start, end).start()
     blocks_add_up(run, column, start, middle)
+
+    // The exact total splits at `middle` too.
     periods_add_up(run, column, start, middle)
     periods_add_up(run, column, middle, end)
     periods_add_up(run, column, start, end)
@@ -781,5 +782,4 @@ proof fn parts_make_the_run(a: Run, b: Run) {
   maps_go_by_entries()
   copy_is_identical(a.ledger, b.ledger)
   prove identical(a.names.items(), b.names.items())
-  prove identical(a.names, b.names)
 }
