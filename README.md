@@ -50,8 +50,8 @@ above 0, so check one from outside with `Periods.of`, `Cap.of` or `Epsilon.of`.
 | `plan.standard_error(start, end)`, `plan.standard_error_of(chosen, start, end)` | Return those errors before there's any data, to help you choose a plan. |
 | `run.save()`, `Run.restore(bytes)` | Carry a run across a restart. Earlier saves still restore, but a version from before categories can't read a new save, even of a plan that has none. |
 
-A call that's refused fails with a `Refusal`, such as `:still_open` or `:beyond_horizon`, and changes
-nothing.
+A call that's refused fails with a `Refusal`, such as `:still_open` or `:beyond_horizon`, and
+changes nothing.
 
 **Bits that repeat one word are refused.** If every word that a close reads is the same, as with
 `() => word`, it fails with `:not_random`, and you can then close that period with proper bits. The
@@ -60,9 +60,9 @@ pass this check. A close also fails with `:not_random` where stuck bits would ot
 a calculation on paper, fair bits are refused, for either reason, in less than one close in 2^500.
 
 **The error.** Each block's noise is discrete Laplace, with a scale of cap × levels / epsilon, where
-levels is 1 + ⌊log₂ periods⌋. At a scale of 1 or more, the standard error is about 1.4 × that
-scale × √(blocks in the range), and up to 3 answers in 100 are more than three of those from the
-capped total. At a smaller scale it can be 1 in 10. The error doesn't cover what the cap dropped.
+levels is 1 + ⌊log₂ periods⌋. At a scale of 1 or more, the standard error is about 1.4 × that scale
+× √(blocks in the range), and up to 3 answers in 100 are more than three of those from the capped
+total. At a smaller scale it can be 1 in 10. The error doesn't cover what the cap dropped.
 
 ## Categories
 A plan may list categories, such as features or countries. They share one cap and one epsilon. A
@@ -116,8 +116,8 @@ fn main() {
 - **Keep epsilon small.** Any value above 0 is accepted, so that a service can test itself on exact
   totals, but a plan with a very large one hides nothing. Once epsilon is 5 × cap × levels, 98
   blocks in 100 have no noise at all, and from 1,000 × cap × levels none has any.
-- **Choose the categories without looking at the data.** A breakdown lists them all, so a name that's
-  there because someone used it gives that away.
+- **Choose the categories without looking at the data.** A breakdown lists them all, so a name
+  that's there because someone used it gives that away.
 - **Give each person one key.** Keys are compared byte for byte, and each has its own cap.
 - **Publish only estimates and breakdowns.** What `add` returns, what `save` returns and how long
   any call takes aren't protected. Close periods on a schedule that doesn't depend on the data.

@@ -41,7 +41,8 @@ restore
 stet check totals.stet
 "$package/test/interface.sh"
 
-echo 'pub fn Ledger.so_far(self, period: Int) -> i128 { @tallies[0].open_total(period) }' >> ledger.stet
+echo 'pub fn Ledger.so_far(self, period: Int) -> i128 { @tallies[0].open_total(period) }' \
+  >> ledger.stet
 breaks_claim 'pub fn Run.so_far(self, period: Int) -> i128 { @ledger.so_far(period) }'
 
 echo 'pub fn Ledger.used(self, name: Str) -> Int { @tallies[0].used_by(name, 0) }' >> ledger.stet

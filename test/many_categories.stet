@@ -14,7 +14,8 @@ fn main() {
     run.close(period, () => rng.next())
   }
 
-  run = Run.restore(run.save())
+  saved = run.save()
+  run = Run.restore(saved)
   for line in run.breakdown(0, 1) {
     if line.total != 2 or run.estimate_of([line.name], 0, 2).total != 3 {
       panic("the totals of {line.name} are wrong")
