@@ -124,9 +124,9 @@ pub fn ask_twice(
   start: Int,
   end: Int,
 ) -> ProofOnly<Bool> fails Refusal {
-  claim succeeds and result
+  claim if can_answer(old run, chosen, start, end) { succeeds and result }
 
-  first = answers(run, chosen, start, end) catch _ { return proof_only(true) }
+  first = answers(run, chosen, start, end)
   for call in calls {
     // An add touches no noisy block, and a close only makes new ones.
     invariant run.plan == old run.plan and run.closed() >= end
@@ -194,6 +194,13 @@ pub fn save_and_restore(run: Run) -> ProofOnly<Bool> fails Refusal {
 
   restored = Run.restore(run.save())
   proof_only(identical(restored, run))
+}
+
+spec fn can_answer(run: Run, chosen: [Text], start: Int, end: Int) -> Bool {
+  0 <= start <= end <= run.closed()
+    and run.plan.lists_all(chosen)
+    and not run.overflows(range_list(0, run.plan.columns()), start, end)
+    and not run.overflows(run.plan.columns_of(chosen), start, end)
 }
 
 // Whether `a` is `b` with one person's contributions too.

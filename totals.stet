@@ -666,7 +666,7 @@ pub spec fn Plan.column_of(self, category: Str?) -> Int? {
   @categories.find_where(listed => listed.name == category)
 }
 
-spec fn Plan.lists_all(self, chosen: [Text]) -> Bool {
+internal spec fn Plan.lists_all(self, chosen: [Text]) -> Bool {
   every name in chosen {
     any category in @categories { category.name == name }
   }
