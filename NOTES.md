@@ -1,15 +1,24 @@
 # Notes
 
+## Open question about the spec
+- **How much noise do an extended run's later periods get?** The ticket only shows an extension that
+  stays below the next power of two. Past it, blocks keep doubling, and the old scale would spend
+  more than epsilon. So the scale steps up for the new periods at each power of two, and nothing
+  earlier changes (README.md, "Extending a run"). The other safe way is to keep the scale and stop
+  the doubling. Single periods would then keep their error, but a long range's error would grow with
+  the square root of its length, and its time with its length.
+
 ## Rules that must always hold
 1. No contributor adds more than the cap over all categories and periods together, or more than a
    category's limit to it in one period.
-2. Asking about the same range and categories always gives exactly the same answer.
+2. Asking about the same range and categories always gives exactly the same answer, with the same
+   stated error, even after an extension.
 3. Open periods are never revealed.
-4. Periods beyond the declared horizon are refused.
+4. Periods beyond the declared horizon are refused. After an extension, that's the new horizon.
 5. Every published number has enough noise to hide whether one person took part. The guarantee is
    epsilon-differential privacy for all that one contributor does in the whole run, with the tiny
    exception that README.md states. All the answers about all the categories together spend the
-   plan's epsilon only once.
+   plan's epsilon only once, however far the run is extended.
 6. An answer is the capped total of just the periods and categories that were asked for, plus noise
    of the size that it states.
 7. No period ever closes on bits that repeat one word.
@@ -18,6 +27,9 @@
 9. Apart from `add` and `save`, no call tells its caller anything about the contributions but noisy
    totals of closed periods.
 10. For one range, the total of several categories is exactly the sum of their separate totals.
+11. The horizon never moves earlier.
+12. A refused extension changes nothing.
+13. A restart keeps the new horizon.
 
 ## Other rules that a user would notice
 - A contribution counts as far as it fits, in the order of the calls. So a heavy contributor counts
@@ -32,3 +44,7 @@
 - An empty choice of categories is still refused if its range would be, and an unknown category is
   refused even over an empty range.
 - A plan refuses to give the error of an unknown category, as a run does.
+- A period's noise doesn't depend on when the run was extended, or in how many steps. So a run that's
+  extended before anything closes still isn't the same as one that was planned that long.
+- A new run that's started from an extended run's plan has the errors which that plan states.
+- A save that holds a contribution beyond its own horizon is refused as damaged.
