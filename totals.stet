@@ -11,7 +11,7 @@ pub module
 
 import bytes { Bytes }
 import crc
-import ./blocks { Block }
+import ./blocks { Block, Levels }
 import ./ledger { Ledger, copy_is_identical }
 import ./noise
 import ./tally { Tally }
@@ -104,7 +104,9 @@ pub unique type Run {
   claim @ledger.closed() <= @plan.periods
   claim @trees.size == @ledger.columns() == @plan.columns()
   claim every column, tree in @trees {
-    tree.rows.size == @ledger.closed() and tree.is_within_noise_of(@ledger.overall(column))
+    tree.rows.size == @ledger.closed()
+      and tree.has_shape(@plan.first_levels())
+      and tree.is_within_noise_of(@ledger.overall(column))
   }
   // No method, even one that's added later, changes the plan or an answer, or gives back any cap.
   claim every pub method {
@@ -250,7 +252,7 @@ pub fn Run.add(
 // Each call of `random_bits` has to return 64 fresh bits that nobody else can learn or guess. If
 // they all return the same word, the close is refused.
 pub fn Run.close(edit self, period: Int, random_bits: fn() -> u64) fails Refusal {
-  spec new_blocks = blocks.top_level_at((old self).closed() + 1) + 1
+  spec new_blocks = blocks.count_at((old self).closed() + 1, (old @plan).first_levels())
 
   claim if succeeds {
     period == (old self).closed() < @plan.periods and @closed() == period + 1
@@ -307,7 +309,7 @@ pub fn Run.close(edit self, period: Int, random_bits: fn() -> u64) fails Refusal
   // The noise is drawn first, so that a failure changes nothing.
   scale = @plan.noise_scale()
   var noises = List<noise.Noise>(), seen = noise.WordRange {}
-  for _ in 0..@plan.columns() * (blocks.top_level_at(period + 1) + 1) {
+  for _ in 0..@plan.columns() * blocks.count_at(period + 1, @plan.first_levels()) {
     invariant noise.draw.calls.size == noises.size
     invariant every at, call in noise.draw.calls { call.result == noises[at] }
     invariant noise.is_widened(noise.WordRange {}, seen)
@@ -399,7 +401,7 @@ pub fn Plan.standard_error(self, start: Int, end: Int) -> F64 fails Refusal {
   claim if succeeds { @is_error(result, @columns(), start, end) }
 
   @check_range(start, end)
-  @error_of_draws(@columns() * blocks.cover(start, end).size)
+  @error_of_draws(@columns() * blocks.cover(start, end, @first_levels()).size)
 }
 
 // Returns the same for the chosen categories together. For just one, it's the error in a breakdown.
@@ -409,7 +411,7 @@ pub fn Plan.standard_error_of(self, chosen: [Text], start: Int, end: Int) -> F64
 
   @check_range(start, end)
   columns = @find_columns(names_of(@categories), chosen)
-  @error_of_draws(columns.size * blocks.cover(start, end).size)
+  @error_of_draws(columns.size * blocks.cover(start, end, @first_levels()).size)
 }
 
 // Returns the whole state, for `Run.restore`. It has the contributors and the exact totals, so keep
@@ -451,6 +453,7 @@ fn Run.from_parts(take parts: SavedRun) -> Run fails Refusal {
   if not (trees.size == ledger.columns() == plan.columns()) { fail :damaged }
   for column, tree in trees {
     if tree.rows.size != ledger.closed() { fail :damaged }
+    if not tree.has_shape(plan.first_levels()) { fail :damaged }
     if not tree.is_within_noise_of(ledger.overall(column)) { fail :damaged }
   }
 
@@ -460,10 +463,10 @@ fn Run.from_parts(take parts: SavedRun) -> Run fails Refusal {
 // Takes the noise for each block that ends with the earliest open period, a column at a time and
 // shortest first.
 fn Run.close_with(edit self, noises: [noise.Noise]) {
-  spec new_blocks = blocks.top_level_at((old self).closed() + 1) + 1
+  spec new_blocks = blocks.count_at((old self).closed() + 1, (old @plan).first_levels())
 
   require @closed() < @plan.periods
-  require noises.size == @plan.columns() * (blocks.top_level_at(@closed() + 1) + 1)
+  require noises.size == @plan.columns() * blocks.count_at(@closed() + 1, @plan.first_levels())
   claim @closed() == (old self).closed() + 1
   claim every column: Int {
     every period: Int {
@@ -479,13 +482,14 @@ fn Run.close_with(edit self, noises: [noise.Noise]) {
 
   @ledger.close_next()
   end = @ledger.closed()
-  levels = blocks.top_level_at(end) + 1
+  levels = blocks.count_at(end, @plan.first_levels())
   for column in 0..@trees.size {
     invariant @trees.size == old @trees.size
     invariant every later in column..@trees.size { @trees[later] == (old @trees)[later] }
     invariant every done in 0..column {
       @trees[done].rows.size == end
         and @trees[done].rows[..end - 1] == (old @trees)[done].rows
+        and @trees[done].has_shape(@plan.first_levels())
         and @trees[done].is_within_noise_of(@ledger.overall(done))
     }
 
@@ -513,10 +517,11 @@ fn push_row(edit tree: Tree, ledger: Ledger, column: Int, noises: [noise.Noise])
   spec closed = ledger.closed()
 
   require 0 <= column < ledger.columns() and ledger.closed() == tree.rows.size + 1
-  require noises.size == blocks.top_level_at(ledger.closed()) + 1
+  require noises.size <= blocks.top_level_at(ledger.closed()) + 1
   proved require tree.is_within_noise_of(ledger.overall(column))
   claim tree.is_within_noise_of(ledger.overall(column))
   claim tree.rows.size == closed and tree.rows[..closed - 1] == old tree.rows
+  claim tree.rows[closed - 1].size == noises.size
   claim every level, added in noises {
     tree.value_of(Block { end: closed, level })
       == ledger.total(column, closed - (1 << level), closed) + added
@@ -539,7 +544,7 @@ fn Run.estimate_columns(self, columns: [Int], start: Int, end: Int) -> Estimate 
 
   claim fails == @overflows(columns, start, end)
 
-  cover = blocks.cover(start, end)
+  cover = blocks.cover(start, end, @plan.first_levels())
   var total: i128 = 0
   for at, column in columns {
     invariant total == columns[..at].sum(done => @noisy_over(done, start, end))
@@ -638,6 +643,8 @@ internal fn Plan.limits(self) -> List<Limit?> {
   if @categories.is_empty() { [none] } else { @categories.map(category => category.limit) }
 }
 
+internal fn Plan.first_levels(self) -> Levels { blocks.level_count(@periods) }
+
 fn Plan.error_of_draws(self, draws: Int) -> F64 {
   F64(draws).sqrt() * @noise_scale().standard_deviation()
 }
@@ -699,7 +706,7 @@ pub spec fn Run.counted_over(self, column: Int, start: Int, end: Int) -> Int {
 }
 
 pub spec fn Run.noisy_over(self, column: Int, start: Int, end: Int) -> Int {
-  @trees.get(column)?.sum_of(blocks.covering(start, end)) else 0
+  @trees.get(column)?.sum_of(blocks.covering(start, end, @plan.first_levels())) else 0
 }
 
 // Whether a column's tree holds a noisy total for the 2^level periods just before `end`.
@@ -713,7 +720,7 @@ spec fn Run.noise_in(self, column: Int, block: Block) -> Int {
 }
 
 spec fn Run.noise_over(self, column: Int, start: Int, end: Int) -> Int {
-  blocks.covering(start, end).sum(block => @noise_in(column, block))
+  blocks.covering(start, end, @plan.first_levels()).sum(block => @noise_in(column, block))
 }
 
 // An answer adds up its columns' noisy totals. That's their capped totals for just its own periods,
@@ -727,7 +734,7 @@ spec fn Run.is_answer(self, answer: Estimate, columns: [Int], start: Int, end: I
 
 // An answer has a separate draw for each block of each of its columns, so their variances add up.
 spec fn Plan.is_error(self, error: F64, columns: Int, start: Int, end: Int) -> Bool {
-  draws = columns * blocks.covering(start, end).size
+  draws = columns * blocks.covering(start, end, @first_levels()).size
   0 <= draws <= Int.max_value()
     and identical(error, F64(draws).sqrt() * @noise_scale().standard_deviation())
 }
@@ -765,7 +772,7 @@ proof fn blocks_add_up(run: Run, column: Int, start: Int, end: Int) {
     == run.counted_over(column, start, end) + run.noise_over(column, start, end)
 
   if start < end {
-    middle = blocks.last_block(start, end).start()
+    middle = blocks.last_block(start, end, run.plan.first_levels()).start()
     blocks_add_up(run, column, start, middle)
 
     // The exact total splits at `middle` too.

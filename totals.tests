@@ -392,6 +392,11 @@ test "a save with a noisy total that's too large to add up is refused" {
   expect Run.restore(LooseRun { tree: LooseTree { rows } }.save()) fails :damaged
 }
 
+test "a save with too many or too few blocks for a period is refused" {
+  rows: List<List<i128>> = each([[0], [0], [1]], [[0], [0, 6], [1, 7]], [[], [0, 6], [1]])
+  expect Run.restore(LooseRun { tree: LooseTree { rows } }.save()) fails :damaged
+}
+
 test "a save with exact totals that no contributions could give is refused" {
   most = i128.max_value()
   ledger = each(

@@ -2,14 +2,13 @@
 // Answers are made from these alone, and none of them ever changes.
 
 import bytes { Bytes }
-import ./blocks { Block }
+import ./blocks { Block, Levels }
 import ./tally { Total }
 
 must not panic
 
 // Each closed period has a row, with the totals of the blocks that it completed, shortest first.
 pub type Tree { pub readonly rows: List<List<i128>> }
-  claim every period, row in @rows { row.size == blocks.top_level_at(period + 1) + 1 }
   claim every row in @rows { is_in_range(row) }
 
 pub Tree is Bytes
@@ -21,7 +20,6 @@ pub fn Tree.new() -> Tree {
 }
 
 pub fn Tree.push(edit self, take row: List<i128>) {
-  require row.size == blocks.top_level_at(@rows.size + 1) + 1
   require is_in_range(row)
   claim @rows == old @rows + [old row]
 
@@ -32,7 +30,7 @@ pub fn Tree.push(edit self, take row: List<i128>) {
 pub fn Tree.total(self, cover: [Block]) -> i128 {
   require cover.size <= 126
   proved require every block in cover {
-    block.end <= @rows.size and block.level <= blocks.top_level_at(block.end)
+    block.end <= @rows.size and block.level < @rows[block.end - 1].size
   }
 
   claim result == @sum_of(cover)
@@ -45,6 +43,11 @@ pub fn Tree.total(self, cover: [Block]) -> i128 {
   }
 
   total
+}
+
+// Whether each row has a total for just the blocks that its period completed.
+pub fn Tree.has_shape(self, first_levels: Levels) -> Bool {
+  every period, row in @rows { row.size == blocks.count_at(period + 1, first_levels) }
 }
 
 // Whether each total could be noise added to an exact total of `most` or less.
