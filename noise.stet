@@ -33,6 +33,11 @@ pub fn Scale.standard_deviation(self) -> F64 {
   0.5.sqrt() / (0.5 * F64(@denominator) / F64(@numerator)).sinh()
 }
 
+pub fn Scale.variance(self) -> F64 {
+  deviation = @standard_deviation()
+  deviation * deviation
+}
+
 // `random_bits` can't fail. If it could, a caller would try again, and that would favor the short
 // draws, which are the ones with little noise.
 //

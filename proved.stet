@@ -51,7 +51,7 @@ pub fn scale_hides_one_person(plan: Plan, person: Text, calls: [Call]) -> ProofO
   claim if succeeds { result } else { fails :not_random }
 
   (full, without) = run_both(plan, person, calls)
-  scale = plan.noise_scale()
+  scale = plan.noise_scale(0)
   proof trees_move_by_their_shares(full, without, plan.columns())
 
   // This is moved <= epsilon * scale, with the fractions multiplied out.

@@ -35,7 +35,7 @@ pub data Category {
 // No name is repeated. Names are compared byte for byte.
 pub type Categories = List<Category> where it.is_empty() or has_distinct_names(it)
 
-// What's fixed before a run begins. Choose it without looking at the data.
+// What's chosen before a run begins, without looking at the data. Only the horizon can move later.
 pub data Plan {
   // The horizon. Periods are numbered from 0 to periods - 1.
   periods: Periods,
@@ -45,6 +45,8 @@ pub data Plan {
   epsilon: Epsilon,
   // If there are any, each contribution names one.
   categories: Categories = [],
+  // The horizon that an extended run began with, which its noise depends on. `Run.extend` sets it.
+  original_periods: Periods? = none,
 }
 
 pub data Estimate {
@@ -292,8 +294,8 @@ pub fn Run.close(edit self, period: Int, random_bits: fn() -> u64) fails Refusal
     noise.draw failed _ or noise.draw.calls.size == @plan.columns() * new_blocks
   }
 
-  // Each new block of each category has a draw of its own, at the plan's scale.
-  claim before noise.draw(scale, _) { scale == (old @plan).noise_scale() }
+  // Each new block of each category has a draw of its own, at the plan's scale for this period.
+  claim before noise.draw(scale, _) { scale == (old @plan).noise_scale((old self).closed()) }
   claim if succeeds {
     noise.draw.calls.size == @plan.columns() * new_blocks and every column in 0..@plan.columns() {
       every level in 0..new_blocks {
@@ -307,7 +309,7 @@ pub fn Run.close(edit self, period: Int, random_bits: fn() -> u64) fails Refusal
   if period > @closed() { fail :earlier_period_open }
 
   // The noise is drawn first, so that a failure changes nothing.
-  scale = @plan.noise_scale()
+  scale = @plan.noise_scale(period)
   var noises = List<noise.Noise>(), seen = noise.WordRange {}
   for _ in 0..@plan.columns() * blocks.count_at(period + 1, @plan.first_levels()) {
     invariant noise.draw.calls.size == noises.size
@@ -401,7 +403,7 @@ pub fn Plan.standard_error(self, start: Int, end: Int) -> F64 fails Refusal {
   claim if succeeds { @is_error(result, @columns(), start, end) }
 
   @check_range(start, end)
-  @error_of_draws(@columns() * blocks.cover(start, end, @first_levels()).size)
+  @error_of_blocks(@columns(), blocks.cover(start, end, @first_levels()))
 }
 
 // Returns the same for the chosen categories together. For just one, it's the error in a breakdown.
@@ -411,7 +413,7 @@ pub fn Plan.standard_error_of(self, chosen: [Text], start: Int, end: Int) -> F64
 
   @check_range(start, end)
   columns = @find_columns(names_of(@categories), chosen)
-  @error_of_draws(columns.size * blocks.cover(start, end, @first_levels()).size)
+  @error_of_blocks(columns.size, blocks.cover(start, end, @first_levels()))
 }
 
 // Returns the whole state, for `Run.restore`. It has the contributors and the exact totals, so keep
@@ -566,7 +568,7 @@ fn Run.estimate_columns(self, columns: [Int], start: Int, end: Int) -> Estimate 
     blocks_add_up(self, column, start, end)
   }
 
-  Estimate { total, standard_error: @plan.error_of_draws(columns.size * cover.size) }
+  Estimate { total, standard_error: @plan.error_of_blocks(columns.size, cover) }
 }
 
 fn has_distinct_names(categories: [Category]) -> Bool {
@@ -643,19 +645,39 @@ internal fn Plan.limits(self) -> List<Limit?> {
   if @categories.is_empty() { [none] } else { @categories.map(category => category.limit) }
 }
 
-internal fn Plan.first_levels(self) -> Levels { blocks.level_count(@periods) }
-
-fn Plan.error_of_draws(self, draws: Int) -> F64 {
-  F64(draws).sqrt() * @noise_scale().standard_deviation()
+internal fn Plan.first_levels(self) -> Levels {
+  blocks.level_count(@original_periods else @periods)
 }
 
-// One contributor can move the blocks of each level by the cap in all, however they spread it over
-// the categories. So the scale that hides them is cap * levels / epsilon.
-internal fn Plan.noise_scale(self) -> noise.Scale {
-  claim result.numerator == @cap * blocks.level_count(@periods) * 1_000_000
+internal fn Plan.levels_at(self, period: Int) -> Levels {
+  require period >= 0
+
+  blocks.levels_at(period, @first_levels())
+}
+
+// Returns the standard error of the sum of these blocks in each of `columns` columns.
+fn Plan.error_of_blocks(self, columns: Size, cover: [Block]) -> F64 {
+  require cover.size <= 126
+
+  // The latest block comes first, and has the largest scale.
+  if cover.first() is some(latest) and @levels_at(latest.end - 1) > @first_levels() {
+    var variance = 0.0
+    for block in cover { variance += @noise_scale(block.end - 1).variance() }
+    return (F64(columns) * variance).sqrt()
+  }
+
+  // Adding up equal variances would round differently, and change errors that have been published.
+  F64(columns * cover.size).sqrt() * @noise_scale(0).standard_deviation()
+}
+
+// Returns the scale of the blocks that `period` completes. Each unit of a contributor's cap moves
+// one block on each of its period's levels, so the scale that hides them is cap * levels / epsilon.
+internal fn Plan.noise_scale(self, period: Int) -> noise.Scale {
+  require period >= 0
+  claim result.numerator == @cap * @levels_at(period) * 1_000_000
   claim result.denominator == @epsilon.units
 
-  influence = i128(@cap) * blocks.level_count(@periods)
+  influence = i128(@cap) * @levels_at(period)
   noise.Scale { numerator: influence * Epsilon(1).units, denominator: @epsilon.units }
 }
 
@@ -734,9 +756,19 @@ spec fn Run.is_answer(self, answer: Estimate, columns: [Int], start: Int, end: I
 
 // An answer has a separate draw for each block of each of its columns, so their variances add up.
 spec fn Plan.is_error(self, error: F64, columns: Int, start: Int, end: Int) -> Bool {
-  draws = columns * blocks.covering(start, end, @first_levels()).size
+  cover = blocks.covering(start, end, @first_levels())
+  draws = columns * cover.size
   0 <= draws <= Int.max_value()
-    and identical(error, F64(draws).sqrt() * @noise_scale().standard_deviation())
+    and if start < end and end > 1 << @first_levels() {
+      0 <= columns <= draws and identical(error, (F64(columns) * @variance_of(cover)).sqrt())
+    } else {
+      identical(error, F64(draws).sqrt() * @noise_scale(0).standard_deviation())
+    }
+}
+
+spec fn Plan.variance_of(self, cover: [Block]) -> F64 {
+  block = cover.last() else return 0.0
+  @variance_of(cover[..cover.size - 1]) + @noise_scale(block.end - 1).variance()
 }
 
 // Whether there are so many columns, with such large totals, that an i128 can't add them up.

@@ -170,7 +170,7 @@ test "a close is refused just if all its words are equal, whatever was contribut
 
     var totals = List<i128>()
     for _ in 0..3 {
-      totals.push(amount + noise.draw(year.noise_scale(), () => same_bits.next(), edit seen))
+      totals.push(amount + noise.draw(year.noise_scale(3), () => same_bits.next(), edit seen))
     }
 
     expect bits.given == same_bits.given
@@ -211,7 +211,7 @@ test "the scale is cap * levels / epsilon, for large plans too" {
     (Plan { periods: Int.max_value(), cap: 1 << 62, epsilon: 63 }, 1 << 62),
   )
 
-  noise.Scale { numerator, denominator } = plan.noise_scale()
+  noise.Scale { numerator, denominator } = plan.noise_scale(each(0, plan.periods - 1))
   expect numerator == denominator * scale
 }
 
@@ -231,6 +231,25 @@ test "all through a long run, each block's noise is the next draw from the calle
       length *= 2
     }
   }
+}
+
+test "past the levels that a plan began with, the scale steps up at each power of two" {
+  plan = Plan { ..week, periods: Int.max_value(), original_periods: 7 }
+  (period, scale) = each((0, 15), (7, 15), (8, 20), (15, 20), (16, 25), (Int.max_value() - 1, 315))
+  noise.Scale { numerator, denominator } = plan.noise_scale(period)
+  expect numerator == denominator * scale
+}
+
+test "blocks of different scales add up their variances" {
+  plan = Plan { ..week, periods: 100, original_periods: 7 }
+
+  // A block's variance is about 2 * scale^2 - 1/6.
+  expect plan.standard_error(0, 7) == week.standard_error(0, 7)
+  expect plan.standard_error(0, 8).to_fixed(2) == "29.99"   // The scales are 15 and 15.
+  expect plan.standard_error(7, 9).to_fixed(2) == "35.35"   // They're 15 and 20.
+  expect plan.standard_error(0, 32).to_fixed(2) == "54.31"  // They're 15, 15, 20 and 25.
+  expect with_categories(plan, 4).standard_error(7, 9).to_fixed(2) == "70.70"
+  expect plan.standard_error(50, 50) == 0.0
 }
 
 test "the standard error is known before there's any data" {
@@ -433,7 +452,7 @@ test "each category's blocks get the next draws, at the scale of a plan without 
   for period in 0..40 {
     run.close(period, () => rng.next())
     for total in run.trees.flat_map(tree => tree.rows[period]) {
-      expect total == noise.draw(year.noise_scale(), () => same_rng.next(), edit seen)
+      expect total == noise.draw(year.noise_scale(period), () => same_rng.next(), edit seen)
     }
   }
 }

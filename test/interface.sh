@@ -29,6 +29,7 @@ pub data Plan {
   cap: Cap,
   epsilon: Epsilon,
   categories: Categories = [],
+  original_periods: Periods? = none,
 }
 pub data Estimate {
   total: i128,
