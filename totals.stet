@@ -70,6 +70,7 @@ pub type Refusal =
   | not_random
   | damaged
   | unknown_category
+  | shorter_horizon
 
 Refusal is Shown {
   fn text(self) -> Text {
@@ -84,6 +85,7 @@ Refusal is Shown {
       :not_random => "the bits that were supplied aren't random"
       :damaged => "the bytes aren't a saved run, or have been damaged"
       :unknown_category => "the category is missing, or isn't in the plan"
+      :shorter_horizon => "a run's horizon can't move earlier"
     }
   }
 }
@@ -110,9 +112,10 @@ pub unique type Run {
       and tree.has_shape(@plan.first_levels())
       and tree.is_within_noise_of(@ledger.overall(column))
   }
-  // No method, even one that's added later, changes the plan or an answer, or gives back any cap.
+  // No method, even one that's added later, changes an answer, gives back any cap, or changes the
+  // plan but to extend it.
   claim every pub method {
-    @plan == old @plan
+    @plan.extends(old @plan)
       and @closed() >= (old self).closed()
       and every column, tree in old @trees {
         @trees[column].rows[..(old self).closed()] == tree.rows
@@ -323,6 +326,23 @@ pub fn Run.close(edit self, period: Int, random_bits: fn() -> u64) fails Refusal
   if not seen.has_different_words() { fail :not_random }
 
   @close_with(noises)
+}
+
+// Moves the horizon, so that the run has `periods` in all. The caller gives that and not how many
+// to add, so that a job that runs twice does no harm. The earlier periods keep their noise, and the
+// new ones get a little more from each power of two on, so epsilon still covers the whole run.
+pub fn Run.extend(edit self, periods: Int) fails Refusal {
+  claim if periods >= (old @plan).periods { succeeds } else { fails :shorter_horizon }
+  claim if periods <= (old @plan).periods { identical(self, old self) }
+  claim if succeeds { @plan.periods == periods }
+  claim @plan.extends(old @plan)
+    and identical(@ledger, old @ledger)
+    and identical(@trees, old @trees)
+
+  if periods < @plan.periods { fail :shorter_horizon }
+  if periods == @plan.periods { return }
+  @plan.original_periods = @plan.original_periods else @plan.periods
+  @plan.periods = periods
 }
 
 // Returns the noisy total, over all categories, of the periods from `start` up to but not including
@@ -693,6 +713,13 @@ pub spec fn Run.used_by(self, contributor: Str, column: Int, period: Int) -> Int
 pub spec fn Plan.column_of(self, category: Str?) -> Int? {
   if @categories.is_empty() and category is none { return 0 }
   @categories.find_where(listed => listed.name == category)
+}
+
+// Whether this is `earlier` with the same horizon or a later one.
+internal spec fn Plan.extends(self, earlier: Plan) -> Bool {
+  @periods >= earlier.periods
+    and (@original_periods else @periods) == (earlier.original_periods else earlier.periods)
+    and self == Plan { ..earlier, periods: @periods, original_periods: @original_periods }
 }
 
 internal spec fn Plan.lists_all(self, chosen: [Text]) -> Bool {

@@ -70,6 +70,7 @@ test "each refusal says what was wrong" {
     "not_random: the bits that were supplied aren't random",
     "damaged: the bytes aren't a saved run, or have been damaged",
     "unknown_category: the category is missing, or isn't in the plan",
+    "shorter_horizon: a run's horizon can't move earlier",
   ]
 }
 

@@ -1,7 +1,117 @@
 // Extends runs as an importer would.
 
 import codec
-import totals { Run }
+import random
+import totals { Categories, Category, Plan, Run }
+
+const exact = Plan { periods: 4, cap: 5, epsilon: 1_000_000 }
+const pilot = Plan { periods: 28, cap: 10, epsilon: 1 }
+
+fn close_until(edit run: Run, end: Int) {
+  var rng = random.new(end)
+  for period in run.closed()..end { run.close(period, () => rng.next()) }
+}
+
+test "the new periods share the cap with the old, and a range may span both" {
+  var run = Run.new(exact)
+  expect run.add("ann", 0, 3) == 3
+  expect run.add("ann", 4, 3) fails :beyond_horizon
+  run.extend(6)
+  expect run.plan.periods == 6
+  expect run.add("ann", 4, 3) == 2
+  expect run.add("bo", 5, 1) == 1
+  expect run.add("bo", 6, 1) fails :beyond_horizon
+  close_until(edit run, 6)
+  expect run.estimate(0, 6).total == 6 and run.estimate(3, 5).total == 2
+}
+
+test "a run can be extended after its last period has closed" {
+  var run = Run.new(exact)
+  _ = run.add("ann", 3, 2)
+  close_until(edit run, 4)
+  expect run.estimate(4, 5) fails :beyond_horizon
+  run.extend(7)
+  expect run.estimate(4, 5) fails :still_open
+  expect run.add("ann", 3) fails :already_closed
+  var rng = random.new(1)
+  expect run.close(5, () => rng.next()) fails :earlier_period_open
+  _ = run.add("bo", 4, 1)
+  close_until(edit run, 5)
+  expect run.estimate(0, 5).total == 3
+}
+
+test "the same horizon changes nothing, and a shorter one is refused" {
+  var run = Run.new(exact)
+  saved = run.save()
+  run.extend(4)
+  for periods in [3, 0, -1, Int.min_value()] { expect run.extend(periods) fails :shorter_horizon }
+  expect run.save() == saved
+  run.extend(6)
+  run.extend(6)
+  expect run.extend(5) fails :shorter_horizon
+  expect run.plan.periods == 6
+}
+
+test "a restart keeps the new horizon, and the limits hold in the new periods" {
+  categories: Categories = [Category { name: "view", limit: 2 }, Category { name: "export" }]
+  var run = Run.new(Plan { ..exact, categories })
+  _ = run.add("ann", 1, 2, "view")
+  run.extend(5)
+  run = Run.restore(run.save())
+  expect run.plan.periods == 5
+  expect run.add("ann", 1, 1, "view") == 0
+  expect run.add("ann", 4, 3, "view") == 2
+  expect run.add("ann", 4, 4, "export") == 1
+  close_until(edit run, 5)
+  expect run.breakdown(0, 5).map(line => "{line.name} {line.total}") == ["view 4", "export 1"]
+}
+
+test "the run's plan gives the error of a new period before it closes" {
+  var run = Run.new(pilot)
+  expect run.plan.standard_error(30, 31) fails :beyond_horizon
+  run.extend(30)
+  run.extend(31)
+  error = run.plan.standard_error(30, 31)
+  expect error.to_fixed(2) == "70.71"
+  close_until(edit run, 31)
+  expect run.estimate(30, 31).standard_error == error
+}
+
+test "past a power of two, the earlier periods keep their answers and the later get more noise" {
+  var run = Run.new(pilot)
+  close_until(edit run, 20)
+  published = run.estimate(3, 20)
+  run.extend(365)
+  ranges = [(0, 1), (31, 32), (32, 33), (364, 365), (0, 365)]
+  errors = ranges.map(((start, end)) => run.plan.standard_error(start, end))
+  expect errors.map(error => error.to_fixed(0)) == ["71", "71", "85", "127", "348"]
+  close_until(edit run, 365)
+  run = Run.restore(run.save())
+  expect run.estimate(3, 20) == published
+  expect ranges.map(((start, end)) => run.estimate(start, end).standard_error) == errors
+}
+
+test "it makes no difference when a run is extended, or in how many steps" {
+  var early = Run.new(pilot), late = Run.new(pilot), rng = random.new(100)
+  early.extend(100)
+  close_until(edit early, 100)
+  for period in 0..100 {
+    if period >= pilot.periods { late.extend(period + 1) }
+    late.close(period, () => rng.next())
+  }
+
+  expect late.save() == early.save()
+}
+
+test "any run can be extended as far as an Int goes" (plan: Plan) {
+  var run = Run.new(plan)
+  run.extend(Int.max_value())
+  expect run.add("ann", Int.max_value() - 1, 1, plan.categories.first()?.name) == 1
+  expect run.plan.standard_error(0, plan.periods) == plan.standard_error(0, plan.periods)
+  expect run.plan.standard_error(0, Int.max_value()).is_finite()
+  close_until(edit run, 9)
+  expect Run.restore(run.save()).estimate(0, 9) == run.estimate(0, 9)
+}
 
 fn restored(hex: Str) -> Run { Run.restore(codec.from_hex(hex) else panic("it's hex")) }
 
@@ -11,8 +121,24 @@ const earlier_pilot = "840000d970f0f271f902848e0ecf57dd9ebea10305a202df30eeeb447
   + "706f7274e01a40420f8400009627cf57149e026243616e6e0405a205c80497171c5d32a3eeeb62026243616e6e"
   + "026202020262000002606002620202e0a201af99626109620421626104620130d078080d"
 
-test "an earlier save keeps its answers" {
-  run = restored(earlier_pilot)
+test "an earlier save keeps its answers, caps and limits when it's extended" {
+  var run = restored(earlier_pilot)
+  run.extend(each(3, 40))
+  expect run.add("ann", 2, 9, "view") == 0
+  expect run.add("ann", run.plan.periods - 1, 9, "export") == 1
+  close_until(edit run, run.plan.periods)
   expect run.breakdown(0, 2).map(line => line.total) == [-2, -17]
   expect run.estimate(0, 2).standard_error.to_fixed(9) == "19.991669097"
+}
+
+// The same version wrote this, for 365 periods and no contributions.
+const earlier_year = "840000d970f0f271f902848e0ecf57dd9ebea1196d0105601a40420f8400009627cf5714"
+  + "9e026005a105c80497171c5d32a3eeeb60600060e0a101af996024325039"
+
+test "an earlier save of a year can be given one more day" {
+  var run = restored(earlier_year)
+  expect run.plan == Plan { periods: 365, cap: 5, epsilon: 1 }
+  run.extend(366)
+  expect run.add("ann", 365, 1) == 1
+  expect run.add("ann", 366, 1) fails :beyond_horizon
 }
