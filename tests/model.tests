@@ -6,7 +6,14 @@ import totals { Categories, Category, Estimate, Plan, Run }
 type Person = ann | bo | cy
 type Feature = view | download | share
 type Small = Int where -1 <= it <= 13
-type Step = add(Person, Feature?, Small, Small) | close(Small) | close_next | restart
+
+type Step =
+  | add(Person, Feature?, Small, Small)
+  | close(Small)
+  | close_next
+  | restart
+  | extend(Small)
+
 type Horizon = Int where 1 <= it <= 12
 type SmallCap = Int where 1 <= it <= 9
 type SmallLimit = Int where 1 <= it <= 4
@@ -40,6 +47,12 @@ fn Model.close(edit self, period: Int) -> Bool {
   true
 }
 
+fn Model.extend(edit self, periods: Int) -> Bool {
+  if periods < @plan.periods { return false }
+  @plan.periods = periods
+  true
+}
+
 fn Model.total(self, start: Int, end: Int) -> Int? {
   if start < 0 or start > end or end > @closed { return none }
   @entries.filter(entry => start <= entry.period < end).sum(entry => entry.amount)
@@ -57,6 +70,11 @@ fn try_add(edit run: Run, person: Person, name: Text?, period: Int, amount: Int)
 
 fn try_close(edit run: Run, period: Int, edit rng: random.Rng) -> Bool {
   run.close(period, () => rng.next()) catch _ { return false }
+  true
+}
+
+fn try_extend(edit run: Run, periods: Int) -> Bool {
+  run.extend(periods) catch _ { return false }
   true
 }
 
@@ -91,6 +109,9 @@ fn expect_agreement(plan: Plan, steps: [Step], seed: Int) {
       name = feature.map(named => Text(named.name))
       expect try_add(edit run, person, name, period, amount)
         == model.add(person, name, period, amount)
+    } else if step is :extend(periods) {
+      expect try_extend(edit run, periods) == model.extend(periods)
+      _ = try_extend(edit empty, periods)
     } else if step is :restart {
       run = Run.restore(run.save())
     } else {
@@ -99,6 +120,7 @@ fn expect_agreement(plan: Plan, steps: [Step], seed: Int) {
       _ = try_close(edit empty, period, edit same_rng)
     }
 
+    expect Plan { ..run.plan, original_periods: none } == model.plan
     for start in -1..=13 {
       for end in -1..=13 {
         answer = try_estimate(run, start, end)
@@ -125,7 +147,7 @@ test "every answer is the model's total plus noise that ignores the data, and ne
     else => step
   })
 
-  to_the_end = List.filled(periods, Step.close_next)
+  to_the_end = List.filled(13, Step.close_next)
   expect_agreement(Plan { periods, cap, epsilon: 1 }, unnamed + to_the_end, seed)
 }
 
@@ -137,7 +159,7 @@ test "the same holds with any categories and limits" (
   seed: Int,
 ) {
   categories = limits.map((feature, limit) => Category { name: feature.name, limit })
-  to_the_end = List.filled(periods, Step.close_next)
+  to_the_end = List.filled(13, Step.close_next)
   expect_agreement(Plan { periods, cap, epsilon: 1, categories }, steps + to_the_end, seed)
 }
 
@@ -153,6 +175,21 @@ test "the same holds when every period is busy" (seed: Int) {
   }
 
   expect_agreement(Plan { periods: 12, cap: 15, epsilon: 0.5 }, steps, seed)
+}
+
+test "and when a short run is extended again and again" (seed: Int) {
+  var rng = random.new(seed), steps = List<Step>()
+  for period in 0..12 {
+    steps.push(:extend(period + rng.between(1, 2)))
+    for person in Person.all {
+      steps.push(:add(person, none, period + rng.below(3), rng.below(4)))
+    }
+
+    steps.push(:close_next)
+    if rng.chance(0.25) { steps.push(:restart) }
+  }
+
+  expect_agreement(Plan { periods: rng.between(1, 4), cap: 15, epsilon: 0.5 }, steps, seed)
 }
 
 test "and when people keep running into the limits of several open periods" (seed: Int) {

@@ -137,3 +137,47 @@ test "the best attack gains no more when a contributor spreads over the categori
 
   expect 0.9 < (F64(guesses[1]) / F64(guesses[0])).ln() < 1.1
 }
+
+// Publishes all of a plan's periods, and only then extends the run and closes the rest.
+fn extended_run(plan: Plan, periods: Int, edit rng: random.Rng) -> Run {
+  var run = finished_run(plan, 0, edit rng)
+  run.extend(periods)
+  for period in plan.periods..periods { run.close(period, () => rng.next()) }
+  run
+}
+
+test "an extended run has the error that's stated, before, across and after its old horizon" {
+  plan = Plan { periods: 3, cap: 2, epsilon: 0.5 }
+  var rng = random.new(8), runs = List<Run>()
+  for _ in 0..run_count { runs.push(extended_run(plan, 18, edit rng)) }
+  for end in 1..=18 {
+    for start in 0..end {
+      errors = runs.map(run => F64(run.estimate(start, end).total))
+      stated = runs[0].plan.standard_error(start, end)
+      expect mean(errors).abs() < 4.0 * stated / F64(run_count).sqrt()
+      expect 0.93 < root_mean_square(errors) / stated < 1.07
+    }
+  }
+}
+
+// An answer that isn't the sum of its halves has a draw of its own. Each of those spends
+// cap / scale of the budget of someone who puts their whole cap in one of its periods.
+test "the answers that hold any one period of an extended run spend just epsilon together" {
+  plan = Plan { periods: each(1, 2, 7, 8, 28, 255), cap: 1_000_000_000, epsilon: 1 }
+  var rng = random.new(9)
+  run = extended_run(plan, 512, edit rng)
+  for period in 0..512 {
+    var spent = 0.0
+    for level in 0..=9 {
+      start = period >> level << level
+      (middle, end) = (start + (1 << level) / 2, start + (1 << level))
+      whole = run.estimate(start, end)
+      halves = run.estimate(start, middle).total + run.estimate(middle, end).total
+      if level == 0 or whole.total != halves {
+        spent += F64(plan.cap) / (whole.standard_error / 2.0.sqrt())
+      }
+    }
+
+    expect (spent - 1.0).abs() < 1e-9
+  }
+}
