@@ -65,7 +65,9 @@ pub fn last_block(start: Int, end: Int, first_levels: Levels) -> Block {
   claim result.end == end and start <= result.start() < end
   claim result.level < count_at(end, first_levels)
 
-  Block { end, level: min(count_at(end, first_levels), (end - start).bit_width()) - 1 }
+  // Only a range from period 0 has room for a block that's left out, so the rest skip that work.
+  if start == 0 { return Block { end, level: count_at(end, first_levels) - 1 } }
+  Block { end, level: min(top_level_at(end), (end - start).bit_width() - 1) }
 }
 
 // Returns the fewest blocks that make up the periods from `start` up to but not including `end`,
@@ -80,6 +82,7 @@ pub fn cover(start: Int, end: Int, first_levels: Levels) -> List<Block> {
   }
 
   var blocks = List<Block>(), at = end
+  blocks.reserve(2 * (end - start).bit_width())
   while at > start {
     invariant start <= at
       and blocks + covering(start, at, first_levels) == covering(start, end, first_levels)
