@@ -60,6 +60,11 @@ pub fn Ledger.closed(self) -> Int { @tallies[0].closed() }
 
 pub fn Ledger.spent_by(self, contributor: Str) -> Int { @spent.get(contributor) else 0 }
 
+// Whether no column keeps anything for an open period from `start` on.
+pub fn Ledger.is_empty_from(self, start: Int) -> Bool {
+  @tallies.all(tally => tally.is_empty_from(start))
+}
+
 // Returns a column's total for all the periods, open and closed.
 pub fn Ledger.overall(self, column: Int) -> Total {
   require 0 <= column < @columns()

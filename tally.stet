@@ -66,6 +66,11 @@ pub fn Tally.used_by(self, contributor: Str, period: Int) -> Int {
   @used.get(period)?.get(contributor) else 0
 }
 
+// Whether nothing is kept for any open period from `start` on.
+pub fn Tally.is_empty_from(self, start: Int) -> Bool {
+  @open.all((period, _) => period < start) and @used.all((period, _) => period < start)
+}
+
 // Returns the total of the periods before `end`.
 pub fn Tally.total_before(self, end: Int) -> i128 {
   require 0 <= end <= @closed()
@@ -105,6 +110,9 @@ pub fn Tally.add(edit self, contributor: Str, period: Int, amount: Int) -> Int {
   }
 
   claim @limit == old @limit and @running == old @running
+  claim every start in period + 1..=Int.max_value() {
+    if (old self).is_empty_from(start) { @is_empty_from(start) }
+  }
 
   proof totals_fit(self)
   var counted = amount

@@ -105,7 +105,7 @@ pub unique type Run {
 }
   claim is_index_of(@names, @plan.categories)
   claim @ledger.cap == @plan.cap and @ledger.limits() == @plan.limits()
-  claim @ledger.closed() <= @plan.periods
+  claim @ledger.closed() <= @plan.periods and @ledger.is_empty_from(@plan.periods)
   claim @trees.size == @ledger.columns() == @plan.columns()
   claim every column, tree in @trees {
     tree.rows.size == @ledger.closed()
@@ -148,6 +148,7 @@ claim never uses Tally.used_by except [Run.add]
 claim never uses Tally.open_total except [Run.add]
 claim never uses Tally.total_before except [Run.close]
 claim never uses Ledger.overall except [Run.restore]
+claim never uses Tally.is_empty_from except [Run.restore]
 claim never uses bytes.encode except [Run.save]
 
 data SavedRun { plan: Plan, ledger: Ledger, trees: List<Tree> }
@@ -339,6 +340,14 @@ pub fn Run.extend(edit self, periods: Int) fails Refusal {
     and identical(@ledger, old @ledger)
     and identical(@trees, old @trees)
 
+  // The new periods start empty.
+  claim every column: Int {
+    every period in (old @plan).periods..@plan.periods {
+      @counted_in(column, period) == 0
+        and every contributor: Text { @used_by(contributor, column, period) == 0 }
+    }
+  }
+
   if periods < @plan.periods { fail :shorter_horizon }
   if periods == @plan.periods { return }
   @plan.original_periods = @plan.original_periods else @plan.periods
@@ -471,7 +480,7 @@ pub fn Run.restore(saved: [u8]) -> Run fails Refusal {
 fn Run.from_parts(take parts: SavedRun) -> Run fails Refusal {
   SavedRun { plan, ledger, trees } = take parts
   if ledger.cap != plan.cap or ledger.limits() != plan.limits() { fail :damaged }
-  if ledger.closed() > plan.periods { fail :damaged }
+  if ledger.closed() > plan.periods or not ledger.is_empty_from(plan.periods) { fail :damaged }
   if not (trees.size == ledger.columns() == plan.columns()) { fail :damaged }
   for column, tree in trees {
     if tree.rows.size != ledger.closed() { fail :damaged }

@@ -417,6 +417,12 @@ test "a save with too many or too few blocks for a period is refused" {
   expect Run.restore(LooseRun { tree: LooseTree { rows } }.save()) fails :damaged
 }
 
+// An extension would bring it into a period that should start empty.
+test "a save with a contribution beyond its horizon is refused" {
+  expect Run.restore(LooseRun { plan: Plan { ..week, periods: 6 } }.save()) succeeds
+  expect Run.restore(LooseRun { plan: Plan { ..week, periods: 5 } }.save()) fails :damaged
+}
+
 test "a save with exact totals that no contributions could give is refused" {
   most = i128.max_value()
   ledger = each(

@@ -49,6 +49,7 @@ echo 'pub fn Ledger.used(self, name: Str) -> Int { @tallies[0].used_by(name, 0) 
 breaks_claim 'pub fn Run.used(self, name: Str) -> Int { @ledger.used(name) }'
 
 breaks_claim 'pub fn Run.is_popular(self) -> Bool { @ledger.overall(0) > 9 }'
+breaks_claim 'pub fn Run.is_quiet(self) -> Bool { @ledger.is_empty_from(@closed()) }'
 breaks_claim 'pub fn Run.exact(self) -> i128 { @ledger.total(0, 0, @closed()) }'
 breaks_claim 'pub fn took_part(run: Run, name: Str) -> Bool { run.ledger.spent_by(name) > 0 }'
 breaks_claim 'pub fn Run.room(edit self, name: Str) -> Int { @ledger.add(name, 0, @closed(), 1) }'
