@@ -36,6 +36,11 @@ pub fn level_count(periods: Int) -> Levels {
 // Returns the most blocks that a period can be in, however far the tree grows.
 pub fn levels_at(period: Int, first_levels: Levels) -> Levels {
   require period >= 0
+  claim if period < 1 << first_levels {
+    result == first_levels
+  } else {
+    1 << (result - 1) <= period < 1 << result
+  }
 
   max(first_levels, period.bit_width())
 }
@@ -119,10 +124,22 @@ proof fn few_blocks(start: Int, end: Int, first_levels: Levels) {
     }
 
   block = last_block(start, end, first_levels)
-  if start < block.start() {
+  if start == 0 and end == 1 << top_level_at(end) {
+    halves_back_to_zero(top_level_at(end), first_levels)
+  } else if start < block.start() {
     few_blocks(start, block.start(), first_levels)
     next_top_level(end, block.level)
   }
+}
+
+// Where a block from period 0 is left out, its later half is used, and then the same for the rest.
+proof fn halves_back_to_zero(level: Level, first_levels: Levels) {
+  decreases level
+  claim covering(0, 1 << level, first_levels).size <= level + 1
+
+  prove top_level_at(1 << level) == level and ((1 << level) - 1).bit_width() == level
+
+  if level > 0 { halves_back_to_zero(level - 1, first_levels) }
 }
 
 proof fn next_top_level(end: Int, level: Level) {

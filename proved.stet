@@ -4,8 +4,10 @@ import ./blocks
 import ./noise
 import ./totals { CategoryEstimate, Estimate, Plan, Refusal, Run }
 
+const longest_horizon = Int.max_value()
+
 pub data Contribution { contributor: Text, period: Int, amount: Int, category: Text? }
-pub type Call = add(Contribution) | close(Int)
+pub type Call = add(Contribution) | close(Int) | extend(Int)
 
 // With and without one person, the exact total of any range differs by no more than the cap, over
 // all the categories together. It's no lower with them in any category.
@@ -43,27 +45,27 @@ pub fn limit_holds(plan: Plan, person: Text, calls: [Call], period: Int) -> Proo
   )
 }
 
-// With and without one person, the differences in all the blocks of all the categories add up to no
-// more than epsilon times the noise's scale. That's the condition under which Laplace noise hides
-// them.
+// With and without one person, divide the difference in each block of each category by the scale of
+// its noise. Those add up to no more than epsilon, however the run is extended. That's the
+// condition under which Laplace noise hides them.
 pub fn scale_hides_one_person(plan: Plan, person: Text, calls: [Call]) -> ProofOnly<Bool>
     fails Refusal {
   claim if succeeds { result } else { fails :not_random }
 
   (full, without) = run_both(plan, person, calls)
-  scale = plan.noise_scale(0)
-  proof trees_move_by_their_shares(full, without, plan.columns())
+  prove every parts: Int { is_within_epsilon(full, without, plan, parts) } by {
+    if parts >= 1 { shares_are_within_epsilon(full, without, plan, parts) }
+  }
 
-  // This is moved <= epsilon * scale, with the fractions multiplied out.
-  spec moved = moved_in_trees(full, without, plan.columns())
-  proof_only(moved * scale.denominator * 1_000_000 <= plan.epsilon.units * scale.numerator)
+  proof_only(every parts: Int { is_within_epsilon(full, without, plan, parts) })
 }
 
 // Makes the same calls on two runs, but leaves all of one person's contributions out of the second.
 fn run_both(plan: Plan, person: Text, calls: [Call]) -> (Run, Run) fails Refusal {
   claim succeeds or fails :not_random
   claim if succeeds {
-    result.0.plan == plan
+    result.0.plan.extends(plan)
+      and result.0.plan == result.1.plan
       and result.0.closed() == result.1.closed()
       and differ_by_shares(result.0, result.1)
       and all_shares(result.0, result.1) <= plan.cap
@@ -74,11 +76,12 @@ fn run_both(plan: Plan, person: Text, calls: [Call]) -> (Run, Run) fails Refusal
   proof totals_follow_periods(full, without, 0, 0)
   proof no_shares(full, without, plan.columns())
   for call in calls {
-    invariant full.plan == plan and are_neighbors(full, without, person)
+    invariant full.plan.extends(plan) and are_neighbors(full, without, person)
 
     match call {
       :add(contribution) => add_to_both(edit full, edit without, person, contribution)
       :close(period) => close_both(edit full, edit without, person, period)
+      :extend(periods) => extend_both(edit full, edit without, person, periods)
     }
   }
 
@@ -115,6 +118,17 @@ fn close_both(edit full: Run, edit without: Run, person: Text, period: Int) fail
   proof shares_follow_columns(full, without, old full, old without, 0, full.plan.columns())
 }
 
+fn extend_both(edit full: Run, edit without: Run, person: Text, periods: Int) fails Refusal {
+  proved require are_neighbors(full, without, person)
+  claim succeeds and full.plan.extends(old full.plan) and are_neighbors(full, without, person)
+
+  full.extend(periods) catch _ { return }
+  without.extend(periods)
+  proof totals_follow_periods(full, old full, 0, 0)
+  proof totals_follow_periods(without, old without, 0, 0)
+  proof shares_follow_columns(full, without, old full, old without, 0, full.plan.columns())
+}
+
 // Asks each kind of question about a range, makes any other calls, and asks again. The answers are
 // still there, unchanged.
 pub fn ask_twice(
@@ -128,8 +142,8 @@ pub fn ask_twice(
 
   first = answers(run, chosen, start, end)
   for call in calls {
-    // An add touches no noisy block, and a close only makes new ones.
-    invariant run.plan == old run.plan and run.closed() >= end
+    // An add or an extension touches no noisy block, and a close only makes new ones.
+    invariant run.plan.extends(old run.plan) and run.closed() >= end
     invariant every column in 0..run.plan.columns() {
       run.noisy_over(column, start, end) == (old run).noisy_over(column, start, end)
     }
@@ -139,12 +153,22 @@ pub fn ask_twice(
         _ = run.add(contributor, period, amount, category) catch _ { continue }
       }
       :close(period) => run.close(period, random_bits) catch _ { continue }
+      :extend(periods) => run.extend(periods) catch _ { continue }
     }
   }
 
   proof same_totals_same_sums(run, old run, range_list(0, run.plan.columns()), start, end)
   proof same_totals_same_sums(run, old run, run.plan.columns_of(chosen), start, end)
+  proof totals.extension_keeps_errors(
+    run.plan,
+    old run.plan,
+    blocks.covering(start, end, run.plan.first_levels()),
+  )
   second = answers(run, chosen, start, end)
+  prove first.0.total == second.0.total and first.1.total == second.1.total
+  prove identical(first.0, second.0)
+  prove identical(first.1, second.1)
+  prove every column, line in first.2 { identical(line, second.2[column]) }
   proof_only(identical(first, second))
 }
 
@@ -242,11 +266,11 @@ spec fn difference_in_columns(a: Run, b: Run, columns: Int, start: Int, end: Int
   difference_in_columns(a, b, columns - 1, start, end) + difference(a, b, columns - 1, start, end)
 }
 
-// How far apart two runs are in one column, over the whole horizon.
-spec fn share(a: Run, b: Run, column: Int) -> Int { difference(a, b, column, 0, a.plan.periods) }
+// How far apart two runs are in one column, over every period that any horizon could have.
+spec fn share(a: Run, b: Run, column: Int) -> Int { difference(a, b, column, 0, longest_horizon) }
 
 spec fn all_shares(a: Run, b: Run) -> Int {
-  difference_in_columns(a, b, a.plan.columns(), 0, a.plan.periods)
+  difference_in_columns(a, b, a.plan.columns(), 0, longest_horizon)
 }
 
 spec fn differ_by_shares(a: Run, b: Run) -> Bool {
@@ -259,74 +283,189 @@ spec fn differ_within(a: Run, b: Run, column: Int, most: Int) -> Bool {
   }
 }
 
-// Adds up how far apart two runs' exact totals are, over every block that has been given noise.
-spec fn moved_in_trees(a: Run, b: Run, columns: Int) -> Int {
+// Claims have no fractions, so the privacy loss is counted in units of 1 / parts. It's exact when
+// `parts` is a multiple of every scale's numerator.
+spec fn is_within_epsilon(a: Run, b: Run, plan: Plan, parts: Int) -> Bool {
+  parts < 1 or loss_in_trees(a, b, parts, plan.columns()) * 1_000_000 <= plan.epsilon.units * parts
+}
+
+// The loss from moving a block that `period` completes by 1, which is 1 / its scale.
+spec fn weight(plan: Plan, parts: Int, period: Int) -> Int {
+  if not (0 <= period <= Int.max_value()) { return 0 }
+  scale = plan.noise_scale(period)
+  parts * scale.denominator / scale.numerator
+}
+
+// The loss that each unit of the cap may cause, which is epsilon / cap.
+spec fn allowance(plan: Plan, parts: Int) -> Int {
+  parts * plan.epsilon.units / (plan.cap * 1_000_000)
+}
+
+// Adds up the loss over every block that has been given noise.
+spec fn loss_in_trees(a: Run, b: Run, parts: Int, columns: Int) -> Int {
   if columns <= 0 { return 0 }
-  moved_in_trees(a, b, columns - 1) + moved_in_levels(a, b, columns - 1, 63)
+  loss_in_trees(a, b, parts, columns - 1) + loss_in_levels(a, b, parts, columns - 1, 63, a.closed())
 }
 
-spec fn moved_in_levels(a: Run, b: Run, column: Int, levels: Int) -> Int {
+spec fn loss_in_levels(a: Run, b: Run, parts: Int, column: Int, levels: Int, end: Int) -> Int {
   if levels <= 0 { return 0 }
-  moved_in_levels(a, b, column, levels - 1) + moved_in_level(a, b, column, levels - 1, a.closed())
+  loss_in_levels(a, b, parts, column, levels - 1, end)
+    + loss_in_level(a, b, parts, column, levels - 1, end)
 }
 
-spec fn moved_in_level(a: Run, b: Run, column: Int, level: Int, end: Int) -> Int {
+spec fn loss_in_level(a: Run, b: Run, parts: Int, column: Int, level: Int, end: Int) -> Int {
   if end <= 0 { return 0 }
-  earlier = moved_in_level(a, b, column, level, end - 1)
+  earlier = loss_in_level(a, b, parts, column, level, end - 1)
   if not a.has_block(column, end, level) { return earlier }
-  earlier + difference(a, b, column, end - (1 << level), end).abs()
+  earlier + weight(a.plan, parts, end - 1) * difference(a, b, column, end - (1 << level), end).abs()
+}
+
+// Whether these periods all have the same levels, and begin with the first period that has them.
+spec fn is_stage(plan: Plan, start: Int, end: Int) -> Bool {
+  0 <= start <= end <= Int.max_value()
+    and end <= 1 << plan.levels_at(start)
+    and (start == 0 or start == 1 << (plan.levels_at(start) - 1))
 }
 
 proof fn ranges_move_by_their_shares(a: Run, b: Run, columns: Int, start: Int, end: Int) {
   require every column in 0..columns { difference(a, b, column, start, end) <= share(a, b, column) }
   claim difference_in_columns(a, b, columns, start, end)
-    <= difference_in_columns(a, b, columns, 0, a.plan.periods)
+    <= difference_in_columns(a, b, columns, 0, longest_horizon)
 }
 
-proof fn trees_move_by_their_shares(a: Run, b: Run, columns: Int) {
-  require differ_by_shares(a, b) and 0 <= columns <= a.plan.columns()
-  claim moved_in_trees(a, b, columns)
-    <= difference_in_columns(a, b, columns, 0, a.plan.periods) * blocks.level_count(a.plan.periods)
+proof fn shares_are_within_epsilon(a: Run, b: Run, plan: Plan, parts: Int) {
+  require a.plan.extends(plan) and differ_by_shares(a, b) and all_shares(a, b) <= plan.cap
+  require parts >= 1
+  claim is_within_epsilon(a, b, plan, parts)
+
+  trees_move_by_their_shares(a, b, parts, plan.columns())
+  prove loss_in_trees(a, b, parts, plan.columns()) <= allowance(a.plan, parts) * plan.cap
+}
+
+proof fn trees_move_by_their_shares(a: Run, b: Run, parts: Int, columns: Int) {
+  require differ_by_shares(a, b) and parts >= 1 and 0 <= columns <= a.plan.columns()
+  claim loss_in_trees(a, b, parts, columns)
+    <= allowance(a.plan, parts) * difference_in_columns(a, b, columns, 0, longest_horizon)
 
   if columns > 0 {
-    trees_move_by_their_shares(a, b, columns - 1)
-    levels_move_by_the_share(a, b, columns - 1, share(a, b, columns - 1), 63)
+    trees_move_by_their_shares(a, b, parts, columns - 1)
+    stages_add_up(a, b, parts, columns - 1, a.closed())
+    prove difference(a, b, columns - 1, 0, a.closed()) <= share(a, b, columns - 1)
   }
 }
 
-proof fn levels_move_by_the_share(a: Run, b: Run, column: Int, most: Int, levels: Int) {
-  require differ_within(a, b, column, most) and 0 <= levels <= 63
-  claim moved_in_levels(a, b, column, levels)
-    <= most * min(levels, blocks.level_count(a.plan.periods))
+// A stage with more levels has as much more noise, so a unit of the cap costs the same in each.
+proof fn stages_add_up(a: Run, b: Run, parts: Int, column: Int, end: Int) {
+  require differ_by_shares(a, b) and parts >= 1 and 0 <= end <= a.closed()
+  decreases end
+  claim loss_in_levels(a, b, parts, column, 63, end)
+    <= allowance(a.plan, parts) * difference(a, b, column, 0, end)
+
+  if end == 0 {
+    no_loss(a, b, parts, column, 63)
+  } else {
+    levels = a.plan.levels_at(end - 1)
+    start = if levels == a.plan.first_levels() { 0 } else { 1 << (levels - 1) }
+    prove start < end and a.plan.levels_at(start) == levels
+    stages_add_up(a, b, parts, column, start)
+    levels_move_by_the_share(a, b, parts, column, 63, start, end)
+    weight_fits(a.plan, parts, start)
+    ranges_join(a, column, 0, start, end)
+    ranges_join(b, column, 0, start, end)
+    prove difference(a, b, column, start, end) >= 0
+  }
+}
+
+proof fn no_loss(a: Run, b: Run, parts: Int, column: Int, levels: Int) {
+  claim loss_in_levels(a, b, parts, column, levels, 0) == 0
+}
+
+proof fn weight_fits(plan: Plan, parts: Int, period: Int) {
+  require parts >= 1 and 0 <= period <= Int.max_value()
+  claim weight(plan, parts, period) * plan.levels_at(period) <= allowance(plan, parts)
+}
+
+proof fn levels_move_by_the_share(
+  a: Run,
+  b: Run,
+  parts: Int,
+  column: Int,
+  levels: Int,
+  start: Int,
+  end: Int,
+) {
+  require differ_by_shares(a, b) and parts >= 1 and 0 <= levels <= 63
+  require is_stage(a.plan, start, end)
+  claim loss_in_levels(a, b, parts, column, levels, end)
+      - loss_in_levels(a, b, parts, column, levels, start)
+    <= weight(a.plan, parts, start) * difference(a, b, column, start, end)
+      * min(levels, a.plan.levels_at(start))
 
   if levels > 0 {
-    levels_move_by_the_share(a, b, column, most, levels - 1)
-    level_moves_once(a, b, column, most, levels - 1, a.closed())
-  }
-}
-
-// The blocks of one level don't overlap, so together they move no further than the range they span.
-proof fn level_moves_once(a: Run, b: Run, column: Int, most: Int, level: Int, end: Int) {
-  require differ_within(a, b, column, most) and 0 <= level <= 62 and 0 <= end <= a.closed()
-  decreases end
-  claim moved_in_level(a, b, column, level, end)
-    <= difference(a, b, column, 0, end - end % (1 << level))
-
-  if end > 0 {
-    level_moves_once(a, b, column, most, level, end - 1)
-
-    // A block that ends here carries on from where the last one ended, in both runs.
-    if end % (1 << level) == 0 {
-      ranges_join(a, column, end - (1 << level), end)
-      ranges_join(b, column, end - (1 << level), end)
+    levels_move_by_the_share(a, b, parts, column, levels - 1, start, end)
+    level_moves_once(a, b, parts, column, levels - 1, start, end)
+    if levels <= a.plan.levels_at(start) {
+      spanned = end - end % (1 << (levels - 1))
+      prove start % (1 << (levels - 1)) == 0
+      ranges_join(a, column, start, spanned, end)
+      ranges_join(b, column, start, spanned, end)
+      prove difference(a, b, column, spanned, end) >= 0
+      prove weight(a.plan, parts, start) >= 0
     }
   }
 }
 
-proof fn ranges_join(run: Run, column: Int, middle: Int, end: Int) {
-  require 0 <= middle <= end
-  claim run.counted_over(column, 0, end)
-    == run.counted_over(column, 0, middle) + run.counted_over(column, middle, end)
+// The blocks of one level don't overlap, so together they move no further than the range they span.
+proof fn level_moves_once(
+  a: Run,
+  b: Run,
+  parts: Int,
+  column: Int,
+  level: Int,
+  start: Int,
+  end: Int,
+) {
+  require differ_by_shares(a, b)
+    and parts >= 1
+    and 0 <= level <= 62
+    and is_stage(a.plan, start, end)
+  decreases end
+  claim loss_in_level(a, b, parts, column, level, end)
+      - loss_in_level(a, b, parts, column, level, start)
+    <= if level < a.plan.levels_at(start) {
+      weight(a.plan, parts, start) * difference(a, b, column, start, end - end % (1 << level))
+    } else {
+      0
+    }
+
+  if end > start {
+    level_moves_once(a, b, parts, column, level, start, end - 1)
+    prove a.plan.levels_at(end - 1) == a.plan.levels_at(start)
+    prove weight(a.plan, parts, end - 1) == weight(a.plan, parts, start) >= 0
+
+    // A block that ends here carries on from where the last one ended, in both runs.
+    if level < a.plan.levels_at(start) and end % (1 << level) == 0 {
+      prove start % (1 << level) == 0
+      ranges_join(a, column, start, end - (1 << level), end)
+      ranges_join(b, column, start, end - (1 << level), end)
+      prove end - 1 - (end - 1) % (1 << level) == end - (1 << level)
+      prove difference(a, b, column, end - (1 << level), end) >= 0
+      prove difference(a, b, column, start, end)
+        == difference(a, b, column, start, end - (1 << level))
+          + difference(a, b, column, end - (1 << level), end)
+    } else {
+      prove not a.has_block(column, end, level)
+      prove if end % (1 << level) != 0 {
+        end - 1 - (end - 1) % (1 << level) == end - end % (1 << level)
+      }
+    }
+  }
+}
+
+proof fn ranges_join(run: Run, column: Int, start: Int, middle: Int, end: Int) {
+  require start <= middle <= end
+  claim run.counted_over(column, start, end)
+    == run.counted_over(column, start, middle) + run.counted_over(column, middle, end)
 }
 
 // If two runs differ in just one column and period, so do their totals over the ranges that have
@@ -373,13 +512,13 @@ proof fn range_follows_period(a: Run, b: Run, column: Int, period: Int, start: I
 
 // If just one column's share has changed, their sum has changed by as much.
 proof fn shares_follow_columns(a: Run, b: Run, old_a: Run, old_b: Run, changed: Int, columns: Int) {
-  require a.plan == old_a.plan and changed >= 0
+  require changed >= 0
   require every column in 0..columns {
     column == changed or share(a, b, column) == share(old_a, old_b, column)
   }
 
-  claim difference_in_columns(a, b, columns, 0, a.plan.periods)
-      - difference_in_columns(old_a, old_b, columns, 0, a.plan.periods)
+  claim difference_in_columns(a, b, columns, 0, longest_horizon)
+      - difference_in_columns(old_a, old_b, columns, 0, longest_horizon)
     == if changed < columns { share(a, b, changed) - share(old_a, old_b, changed) } else { 0 }
 
   if columns > 0 {
@@ -389,7 +528,7 @@ proof fn shares_follow_columns(a: Run, b: Run, old_a: Run, old_b: Run, changed: 
 
 proof fn no_shares(a: Run, b: Run, columns: Int) {
   require every column in 0..columns { share(a, b, column) == 0 }
-  claim difference_in_columns(a, b, columns, 0, a.plan.periods) == 0
+  claim difference_in_columns(a, b, columns, 0, longest_horizon) == 0
 }
 
 proof fn same_totals_same_sums(a: Run, b: Run, columns: [Int], start: Int, end: Int) {

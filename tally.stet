@@ -176,6 +176,9 @@ pub spec fn Tally.is_closed_from(self, before: Tally) -> Bool {
   @closed() == before.closed() + 1
     and @overall == before.overall
     and @limit == before.limit
+    and every start in 0..=Int.max_value() {
+      if before.is_empty_from(start) { @is_empty_from(start) }
+    }
     and every period: Int { @counted_in(period) == before.counted_in(period) }
     and every person: Text {
       every period: Int {

@@ -467,7 +467,14 @@ pub fn Run.restore(saved: [u8]) -> Run fails Refusal {
   body = saved[..saved.size - 4]
   if crc.crc32(0, body) != checksum { fail :damaged }
 
-  restored = Run.from_parts(bytes.try_decode<SavedRun>(body) else fail :damaged)
+  parts = bytes.try_decode<SavedRun>(body) else fail :damaged
+  prove every run: Run {
+    if is_save_of(saved, run) { are_parts_of(parts, run) }
+  } by {
+    copy_is_identical(parts.ledger, run.ledger)
+  }
+
+  restored = Run.from_parts(parts)
   prove every run: Run {
     if is_save_of(saved, run) { identical(restored, run) }
   } by {
@@ -478,6 +485,11 @@ pub fn Run.restore(saved: [u8]) -> Run fails Refusal {
 }
 
 fn Run.from_parts(take parts: SavedRun) -> Run fails Refusal {
+  claim if succeeds { are_parts_of(old parts, result) }
+  claim every run: Run {
+    if are_parts_of(old parts, run) { succeeds }
+  }
+
   SavedRun { plan, ledger, trees } = take parts
   if ledger.cap != plan.cap or ledger.limits() != plan.limits() { fail :damaged }
   if ledger.closed() > plan.periods or not ledger.is_empty_from(plan.periods) { fail :damaged }
@@ -687,11 +699,18 @@ internal fn Plan.levels_at(self, period: Int) -> Levels {
 // Returns the standard error of the sum of these blocks in each of `columns` columns.
 fn Plan.error_of_blocks(self, columns: Size, cover: [Block]) -> F64 {
   require cover.size <= 126
+  proved require every block in cover { block.end <= cover[0].end }
+  claim @is_error_of_blocks(result, columns, cover)
 
   // The latest block comes first, and has the largest scale.
   if cover.first() is some(latest) and @levels_at(latest.end - 1) > @first_levels() {
     var variance = 0.0
-    for block in cover { variance += @noise_scale(block.end - 1).variance() }
+    for at, block in cover {
+      invariant identical(variance, @variance_of(cover[..at]))
+
+      variance += @noise_scale(block.end - 1).variance()
+    }
+
     return (F64(columns) * variance).sqrt()
   }
 
@@ -702,8 +721,10 @@ fn Plan.error_of_blocks(self, columns: Size, cover: [Block]) -> F64 {
 // Returns the scale of the blocks that `period` completes. Each unit of a contributor's cap moves
 // one block on each of its period's levels, so the scale that hides them is cap * levels / epsilon.
 internal fn Plan.noise_scale(self, period: Int) -> noise.Scale {
+  spec first_levels = blocks.level_count(@original_periods else @periods)
+
   require period >= 0
-  claim result.numerator == @cap * @levels_at(period) * 1_000_000
+  claim result.numerator == @cap * blocks.levels_at(period, first_levels) * 1_000_000
   claim result.denominator == @epsilon.units
 
   influence = i128(@cap) * @levels_at(period)
@@ -790,16 +811,19 @@ spec fn Run.is_answer(self, answer: Estimate, columns: [Int], start: Int, end: I
     and @plan.is_error(answer.standard_error, columns.size, start, end)
 }
 
-// An answer has a separate draw for each block of each of its columns, so their variances add up.
 spec fn Plan.is_error(self, error: F64, columns: Int, start: Int, end: Int) -> Bool {
-  cover = blocks.covering(start, end, @first_levels())
+  @is_error_of_blocks(error, columns, blocks.covering(start, end, @first_levels()))
+}
+
+// An answer has a separate draw for each block of each of its columns, so their variances add up.
+spec fn Plan.is_error_of_blocks(self, error: F64, columns: Int, cover: [Block]) -> Bool {
   draws = columns * cover.size
-  0 <= draws <= Int.max_value()
-    and if start < end and end > 1 << @first_levels() {
-      0 <= columns <= draws and identical(error, (F64(columns) * @variance_of(cover)).sqrt())
-    } else {
-      identical(error, F64(draws).sqrt() * @noise_scale(0).standard_deviation())
-    }
+  if columns < 0 or max(columns, draws) > Int.max_value() { return false }
+  if every block in cover { @levels_at(block.end - 1) == @first_levels() } {
+    identical(error, F64(draws).sqrt() * @noise_scale(0).standard_deviation())
+  } else {
+    identical(error, (F64(columns) * @variance_of(cover)).sqrt())
+  }
 }
 
 spec fn Plan.variance_of(self, cover: [Block]) -> F64 {
@@ -828,6 +852,10 @@ spec fn is_save_of(saved: [u8], run: Run) -> Bool {
     and bytes.spells(body, SavedRun { plan: run.plan, ledger: run.ledger, trees: run.trees })
 }
 
+spec fn are_parts_of(parts: SavedRun, run: Run) -> Bool {
+  parts.plan == run.plan and identical(parts.ledger, run.ledger) and parts.trees == run.trees
+}
+
 proof fn periods_add_up(run: Run, column: Int, start: Int, end: Int) {
   require 0 <= column < run.plan.columns() and 0 <= start <= end <= run.closed()
   claim run.counted_over(column, start, end) == run.ledger.total(column, start, end)
@@ -850,11 +878,21 @@ proof fn blocks_add_up(run: Run, column: Int, start: Int, end: Int) {
   }
 }
 
+internal proof fn extension_keeps_errors(later: Plan, earlier: Plan, cover: [Block]) {
+  require later.extends(earlier)
+  decreases cover.size
+  claim identical(later.variance_of(cover), earlier.variance_of(cover))
+  claim later.noise_scale(0) == earlier.noise_scale(0)
+
+  if cover.size > 0 {
+    extension_keeps_errors(later, earlier, cover[..cover.size - 1])
+  }
+}
+
 proof fn parts_make_the_run(a: Run, b: Run) {
-  require a.plan == b.plan and bytes.is_copy(a.ledger, b.ledger) and a.trees == b.trees
+  require a.plan == b.plan and identical(a.ledger, b.ledger) and a.trees == b.trees
   claim identical(a, b)
 
   maps_go_by_entries()
-  copy_is_identical(a.ledger, b.ledger)
   prove identical(a.names.items(), b.names.items())
 }
