@@ -339,7 +339,6 @@ proof fn shares_are_within_epsilon(a: Run, b: Run, plan: Plan, parts: Int) {
   claim is_within_epsilon(a, b, plan, parts)
 
   trees_move_by_their_shares(a, b, parts, plan.columns())
-  prove loss_in_trees(a, b, parts, plan.columns()) <= allowance(a.plan, parts) * plan.cap
 }
 
 proof fn trees_move_by_their_shares(a: Run, b: Run, parts: Int, columns: Int) {
@@ -350,7 +349,6 @@ proof fn trees_move_by_their_shares(a: Run, b: Run, parts: Int, columns: Int) {
   if columns > 0 {
     trees_move_by_their_shares(a, b, parts, columns - 1)
     stages_add_up(a, b, parts, columns - 1, a.closed())
-    prove difference(a, b, columns - 1, 0, a.closed()) <= share(a, b, columns - 1)
   }
 }
 
@@ -410,7 +408,6 @@ proof fn levels_move_by_the_share(
       ranges_join(a, column, start, spanned, end)
       ranges_join(b, column, start, spanned, end)
       prove difference(a, b, column, spanned, end) >= 0
-      prove weight(a.plan, parts, start) >= 0
     }
   }
 }

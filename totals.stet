@@ -517,6 +517,15 @@ fn Run.close_with(edit self, noises: [noise.Noise]) {
     }
   }
 
+  claim every person: Text {
+    every column: Int {
+      every period: Int {
+        period < @closed()
+          or @used_by(person, column, period) == (old self).used_by(person, column, period)
+      }
+    }
+  }
+
   claim every column in 0..@plan.columns() {
     every level in 0..new_blocks {
       @noise_in(column, Block { end: @closed(), level }) == noises[column * new_blocks + level]
