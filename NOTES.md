@@ -44,7 +44,7 @@
 - An empty choice of categories is still refused if its range would be, and an unknown category is
   refused even over an empty range.
 - A plan refuses to give the error of an unknown category, as a run does.
-- A period's noise doesn't depend on when the run was extended, or in how many steps. So a run that's
-  extended before anything closes still isn't the same as one that was planned that long.
+- A period's noise doesn't depend on when the run was extended, or in how many steps. So a run
+  that's extended before anything closes still isn't the same as one that was planned that long.
 - A new run that's started from an extended run's plan has the errors which that plan states.
 - A save that holds a contribution beyond its own horizon is refused as damaged.

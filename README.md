@@ -27,9 +27,9 @@ fn main() {
 
 demo/main.stet is a longer example. Build it with `stet build demo/main.stet -o tmp/demo`.
 
-A `Plan` is fixed for the whole run. Choose it without looking at the data. Each number has to be
-above 0, so check one from outside with `Periods.of`, `Cap.of` or `Epsilon.of`.
-`Millionths.read` turns text into a number for the last.
+A `Plan` is fixed for the whole run, except that the run can be extended. Choose it without looking
+at the data. Each number has to be above 0, so check one from outside with `Periods.of`, `Cap.of` or
+`Epsilon.of`. `Millionths.read` turns text into a number for the last.
 
 | Field | What it is |
 |-|-|
@@ -37,18 +37,20 @@ above 0, so check one from outside with `Periods.of`, `Cap.of` or `Epsilon.of`.
 | `cap` | The most that one contributor can add, over all categories and periods together. |
 | `epsilon` | The privacy budget, to six decimal places. Any set of answers is at most e^epsilon times as likely with one contributor as without them, and the other way round. |
 | `categories` | An optional list of what to break the totals down by. See "Categories". |
+| `original_periods` | Leave this out. `extend` sets it to the horizon that the run began with. |
 
 | Call | What it does |
 |-|-|
 | `Run.new(plan)` | Starts a run with every period open. |
 | `run.add(contributor, period, amount = 1, category = none)` | Adds to any open period as much as the contributor's cap and the category's limit both have room for, and returns how much that was. |
 | `run.close(period, random_bits)` | Closes the earliest open period, in every category. Each call of `random_bits` returns a `u64`. |
+| `run.extend(periods)` | Moves the horizon later, to that many periods in all. See "Extending a run". |
 | `run.closed()` | Returns how many periods have closed. |
 | `run.estimate(start, end)` | Returns the noisy `total` and the `standard_error` of the closed periods from `start` up to but not including `end`, over all categories. The total is an `i128`, and noise can make it negative. |
 | `run.estimate_of(chosen, start, end)` | Returns the same for a list of categories' names. A name given twice counts once, and an empty list gives 0 with no error. |
 | `run.breakdown(start, end)` | Returns every category's `name`, `total` and `standard_error`, in the plan's order. It's empty if the plan has none. |
 | `plan.standard_error(start, end)`, `plan.standard_error_of(chosen, start, end)` | Return those errors before there's any data, to help you choose a plan. |
-| `run.save()`, `Run.restore(bytes)` | Carry a run across a restart. Earlier saves still restore, but a version from before categories can't read a new save, even of a plan that has none. |
+| `run.save()`, `Run.restore(bytes)` | Carry a run across a restart. Earlier saves still restore, but a version from before `extend` can't read a new save, even of a run that was never extended. |
 
 A call that's refused fails with a `Refusal`, such as `:still_open` or `:beyond_horizon`, and
 changes nothing.
@@ -63,6 +65,38 @@ a calculation on paper, fair bits are refused, for either reason, in less than o
 levels is 1 + ⌊log₂ periods⌋. At a scale of 1 or more, the standard error is about 1.4 × that scale
 × √(blocks in the range), and up to 3 answers in 100 are more than three of those from the capped
 total. At a smaller scale it can be 1 in 10. The error doesn't cover what the cap dropped.
+
+## Extending a run
+`run.extend(periods)` takes the new number of periods in all. The same number changes nothing, and a
+smaller one fails with `:shorter_horizon`. Call it at any time, as often as you need, and then save
+the run. Nobody gets a fresh cap, and the one epsilon covers the longer run.
+
+```stet
+import privacy/totals { Plan, Run }
+
+fn main() {
+  var run = Run.new(Plan { periods: 28, cap: 10, epsilon: 1 })
+  for day in 0..28 { run.close(day, () => Random.bytes(8).load_le64(0)) }
+
+  run.extend(365)
+  for user in 0..5000 { _ = run.add("user {user}", 28) }
+  run.close(28, () => Random.bytes(8).load_le64(0))
+
+  // This is 5,000 give or take 141, and the whole year's error will be 348.
+  so_far = run.estimate(0, 29)
+  Console.print("{so_far.total}, give or take {so_far.standard_error.to_fixed(0)}")
+  Console.print(run.plan.standard_error(0, run.plan.periods).to_fixed(0))
+}
+```
+
+- **The earlier periods keep their answers and their errors.**
+- **Later periods get more noise.** Their levels go up by one at each power of two above the
+  original horizon. Here one day's error is 71 up to day 31, 85 from day 32, 99 from day 64, 113
+  from day 128 and 127 from day 256. A plan of 365 periods has 127 throughout.
+- **A total from period 0 can have more error than if the run had been planned that long,** since it
+  takes one more block for each of those powers of two. Here the year's is 348 against 312. For 28
+  periods extended to 256, it's 212 against 127. No other range has more.
+- **Ask `run.plan` for errors,** and not a new `Plan` with the same number of periods.
 
 ## Categories
 A plan may list categories, such as features or countries. They share one cap and one epsilon. A
@@ -120,7 +154,8 @@ fn main() {
   that's there because someone used it gives that away.
 - **Give each person one key.** Keys are compared byte for byte, and each has its own cap.
 - **Publish only estimates and breakdowns.** What `add` returns, what `save` returns and how long
-  any call takes aren't protected. Close periods on a schedule that doesn't depend on the data.
+  any call takes aren't protected. Close periods and extend the run on a schedule that doesn't
+  depend on the data.
 - **Close each period once.** Store `run.save()` after a close and before you publish from that
   period, and carry on only from the latest save, in one process. Closing a period again from an
   older save, or starting a second run on the same data, spends epsilon again.
@@ -135,9 +170,11 @@ close a run.
   its contributor's cap and of their limit there. Leaving out all of one person's contributions
   changes the capped total of any range, over all categories, by no more than the cap, and a
   category's total for one period by no more than its limit.
-- Once a range has been answered, it gives the same answers after any further `add` and `close`
-  calls. No call that edits a run changes its plan or a closed block, or gives anyone back some of
-  the cap or of an open period's limit.
+- Once a range has been answered, it gives the same answers after any further `add`, `close` and
+  `extend` calls. No call that edits a run moves its horizon earlier, changes its cap, epsilon,
+  categories or a closed block, or gives anyone back some of the cap or of an open period's limit.
+- An extension is refused exactly when it's shorter, and otherwise the plan shows its number. The
+  same number changes nothing. The new periods start open and empty.
 - A question is answered exactly when its range runs forward, all of its periods have closed and all
   of its names are in the plan. No period beyond the horizon can be added to, closed or asked about.
 - Apart from `:not_random`, the reason why a contribution, a close or a question is refused depends
@@ -150,7 +187,8 @@ close a run.
   that make it up.
 - A breakdown lists every category in the plan's order, and the total of any of them is exactly the
   sum of their lines.
-- A refused `add` or `close` changes nothing, and restoring a save gives the same run.
+- A refused `add`, `close` or `extend` changes nothing, and restoring a save gives the same run,
+  with the same horizon.
 - All the categories have closed the same periods, and no run holds a record of who used a closed
   period's limits. It still holds how much of the cap each contributor has spent.
 - No call panics and no sum wraps round, whatever bytes the run was restored from. A save is only
@@ -158,9 +196,10 @@ close a run.
 
 **The noise**
 - Each block of each category gets a draw of its own as it closes, at a scale of exactly
-  cap × levels / epsilon.
-- That scale is enough for all the categories at once. Leaving out one person changes the capped
-  totals of all their blocks, added together, by no more than epsilon × the scale.
+  cap × levels / epsilon, with the levels of the period that completes it.
+- Those scales are enough for all the categories at once, however the run is extended. Take how far
+  leaving out one person changes each block's capped total, and divide it by that block's scale.
+  These add up to no more than epsilon.
 - Each word that the sampler reads comes from a call of `random_bits` of its own, unchanged.
 - No public method closes a period unless the sampler has read two words that differ.
 - The sampler takes each step of its algorithm exactly, at every scale, and never trims a value or
@@ -169,7 +208,9 @@ close a run.
   The sampler is given the plan's scale and the caller's bits, so contributions play no part in
   that.
 - The stated error is √(blocks in the range × categories in the sum) × the figure for one draw,
-  where a plan without categories counts as one. That figure is only tested.
+  where a plan without categories counts as one. If the range has a block at a later, larger scale,
+  it's √(categories in the sum × the sum of its blocks' variances). One draw's figure and variance
+  are only tested.
 
 The laws about whole runs are in proved.stet, and the sampler's steps are in noise.stet.
 
@@ -179,7 +220,7 @@ The laws about whole runs are in proved.stet, and the sampler's steps are in noi
   that such noise hides a person is the usual argument (Dwork, Naor, Pitassi and Rothblum, 2010).
   Tests compare the noise with its formula, measure it early and late in a run of 65,536 periods,
   and measure that the best attack on a small run gains a factor of about e^epsilon, with or without
-  categories.
+  categories. For extended runs, a test adds up what the answers that hold each period spend.
 - **The far tail** is tested with chosen bits, which lead draws to values of either sign out to
   1,000 times the scale. A draw gives up after 1,000 rounds rather than go further. By a
   calculation on paper, fair bits make a close give up less than once in 2^540 for each category. A
@@ -189,8 +230,9 @@ The laws about whole runs are in proved.stet, and the sampler's steps are in noi
 - **The standard error.** One draw's figure is compared with the distribution's, from tiny scales to
   the largest. The count of blocks is compared with a separate count for every range of a year, and
   the real error is measured over a thousand year-long runs and thousands of week-long ones. So
-  is that of sums and differences of 20 categories.
-- **Saves.** Tests show that a save from the first version still restores, and that a damaged one is
+  is that of sums and differences of 20 categories, and of every range of a short, extended run. How
+  an extended plan's errors compare with those of other plans is only tested.
+- **Saves.** Tests show that saves from earlier versions still restore, and that a damaged one is
   refused. The checksum catches accidents, and not tampering: a forged save whose numbers agree is
   accepted.
 - **Misuse.** test/misuse.sh shows that the compiler won't let an importer copy or print a run, read
@@ -205,7 +247,7 @@ and 1.3 GB.
 ## If you add a call
 Apart from `add` and `save`, no call may tell its caller anything about the contributions but noisy
 totals of closed periods. Two checks keep a new call from doing so, under any name, and
-test/leaks.sh tries 14 such edits against them.
+test/leaks.sh tries 15 such edits against them.
 
 - **The compiler** refuses any public call in totals.stet that reaches an exact total, open or
   closed, or what a contributor has used of the cap or a limit, through today's methods of the

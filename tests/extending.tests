@@ -91,6 +91,20 @@ test "past a power of two, the earlier periods keep their answers and the later 
   expect ranges.map(((start, end)) => run.estimate(start, end).standard_error) == errors
 }
 
+test "only a range from period 0 has more error than in a run that was planned that long" {
+  short = Plan { ..pilot, periods: each(1, 7, 8, 28) }
+  long = Plan { ..pilot, periods: each(31, 32, 256) }
+  var run = Run.new(short)
+  run.extend(long.periods)
+  for end in 0..=long.periods {
+    for start in 0..=end {
+      error = run.plan.standard_error(start, end)
+      if start > 0 { expect error <= long.standard_error(start, end) + 1e-9 }
+      if end <= short.periods { expect error == short.standard_error(start, end) }
+    }
+  }
+}
+
 test "it makes no difference when a run is extended, or in how many steps" {
   var early = Run.new(pilot), late = Run.new(pilot), rng = random.new(100)
   early.extend(100)
