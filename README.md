@@ -95,7 +95,7 @@ fn main() {
   from day 128 and 127 from day 256. A plan of 365 periods has 127 throughout.
 - **A total from period 0 can have more error than if the run had been planned that long,** since it
   takes one more block for each of those powers of two. Here the year's is 348 against 312. For 28
-  periods extended to 256, it's 212 against 127. No other range has more.
+  periods extended to 256, it's 199 against 127. No other range has more.
 - **Ask `run.plan` for errors,** and not a new `Plan` with the same number of periods.
 
 ## Categories
