@@ -161,18 +161,20 @@ fn main() {
   older save, or starting a second run on the same data, spends epsilon again.
 
 ## What's proved
-These hold for any plan, any calls and any bits. They say nothing of a call that runs out of
-memory or whose `random_bits` panics, and those about draws assume that `random_bits` doesn't itself
-close a run.
+These hold for any plan, any calls and any bits. The privacy guarantee itself isn't among them: see
+"What's only tested". They say nothing of a call that runs out of memory or whose `random_bits`
+panics, and those about draws assume that `random_bits` doesn't itself close a run. Where a rule
+leaves out one person, all the other calls stay the same, including each `close` and `extend`.
 
 **Totals and answers**
 - A contribution to an open period counts in that period and its own category, up to what's left of
-  its contributor's cap and of their limit there. Leaving out all of one person's contributions
-  changes the capped total of any range, over all categories, by no more than the cap, and a
-  category's total for one period by no more than its limit.
+  its contributor's cap and of their limit there.
+- Leaving out one person changes the capped total of any range, over all categories, by no more than
+  the cap. It changes a category's total for one period by no more than its limit.
 - Once a range has been answered, it gives the same answers after any further `add`, `close` and
-  `extend` calls. No call that edits a run moves its horizon earlier, changes its cap, epsilon,
-  categories or a closed block, or gives anyone back some of the cap or of an open period's limit.
+  `extend` calls.
+- No call that edits a run moves its horizon earlier, changes its cap, epsilon, categories or a
+  closed block, or gives anyone back some of the cap or of an open period's limit.
 - An extension is refused exactly when it's shorter, and otherwise the plan shows its number. The
   same number changes nothing. The new periods start open and empty.
 - A question is answered exactly when its range runs forward, all of its periods have closed and all
@@ -180,37 +182,40 @@ close a run.
 - Apart from `:not_random`, the reason why a contribution, a close or a question is refused depends
   only on its arguments, the plan and how many periods have closed, and never on earlier
   contributions.
-- Those last two have one exception. A question that sums more than 524,288 categories fails with
-  `:damaged` if their noisy totals overflow an `i128`. On paper, only rigged bits or a forged save
-  could bring that about.
+- The two rules above have one exception. A question that sums more than 524,288 categories fails
+  with `:damaged` if their noisy totals overflow an `i128`. On paper, only rigged bits or a forged
+  save could bring that about.
 - An answer is the capped total of just its own periods and categories, plus the noise of the blocks
   that make it up.
 - A breakdown lists every category in the plan's order, and the total of any of them is exactly the
   sum of their lines.
-- A refused `add`, `close` or `extend` changes nothing, and restoring a save gives the same run,
-  with the same horizon.
-- All the categories have closed the same periods, and no run holds a record of who used a closed
-  period's limits. It still holds how much of the cap each contributor has spent.
+- A refused `add`, `close` or `extend` changes nothing.
+- Restoring a save from this version gives the same run, with the same horizon. Saves from earlier
+  versions are only tested.
+- All the categories close together.
+- Once a period closes, the run drops its record of who used that period's limits. That doesn't
+  make a save anonymous. It still has the exact totals, and what each contributor has spent, in the
+  order that they first counted. Those can show who took part in a closed period.
 - No call panics and no sum wraps round, whatever bytes the run was restored from. A save is only
   accepted if its exact totals add up to what its contributors have spent.
 
 **The noise**
 - Each block of each category gets a draw of its own as it closes, at a scale of exactly
-  cap × levels / epsilon, with the levels of the period that completes it.
-- Those scales are enough for all the categories at once, however the run is extended. Take how far
+  cap × levels / epsilon. In an extended run, a block takes the levels of its last period.
+- One epsilon covers all the categories, however the run is extended, in this sense. Take how far
   leaving out one person changes each block's capped total, and divide it by that block's scale.
   These add up to no more than epsilon.
 - Each word that the sampler reads comes from a call of `random_bits` of its own, unchanged.
 - No public method closes a period unless the sampler has read two words that differ.
 - The sampler takes each step of its algorithm exactly, at every scale, and never trims a value or
-  draws again because it's large. The earliest open period only fails to close if one of the
-  sampler's loops has run for 1,000 rounds, or all of its blocks were drawn from one repeated word.
-  The sampler is given the plan's scale and the caller's bits, so contributions play no part in
-  that.
+  draws again because it's large.
+- The earliest open period only fails to close if one of the sampler's loops has run for 1,000
+  rounds, or every word that it read was the same. The sampler is given the plan's scale and the
+  caller's bits, and no contributions.
 - The stated error is √(blocks in the range × categories in the sum) × the figure for one draw,
-  where a plan without categories counts as one. If the range has a block at a later, larger scale,
-  it's √(categories in the sum × the sum of its blocks' variances). One draw's figure and variance
-  are only tested.
+  where a plan without categories counts as one. If an extension gave any of those blocks a larger
+  scale, it's √(categories in the sum × the sum of the blocks' variances). One draw's figure and
+  variance are only tested.
 
 The laws about whole runs are in proved.stet, and the sampler's steps are in noise.stet.
 
