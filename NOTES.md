@@ -30,6 +30,7 @@
 11. The horizon never moves earlier.
 12. A refused extension changes nothing.
 13. A restart keeps the new horizon.
+14. A limit below 1 never starts a run, and is never taken for no limit.
 
 ## Other rules that a user would notice
 - A contribution counts as far as it fits, in the order of the calls. So a heavy contributor counts

@@ -50,7 +50,7 @@ at the data. Each number has to be above 0, so check one from outside with `Peri
 | `run.estimate_of(chosen, start, end)` | Returns the same for a list of categories' names. A name given twice counts once, and an empty list gives 0 with no error. |
 | `run.breakdown(start, end)` | Returns every category's `name`, `total` and `standard_error`, in the plan's order. It's empty if the plan has none. |
 | `plan.standard_error(start, end)`, `plan.standard_error_of(chosen, start, end)` | Return those errors before there's any data, to help you choose a plan. |
-| `run.save()`, `Run.restore(bytes)` | Carry a run across a restart. Earlier saves still restore, but a version from before `extend` can't read a new save, even of a run that was never extended. |
+| `run.save()`, `Run.restore(bytes)` | Carry a run across a restart. Earlier saves still restore, but an earlier version may not read a later one's save. |
 
 A call that's refused fails with a `Refusal`, such as `:still_open` or `:beyond_horizon`, and
 changes nothing.
@@ -139,7 +139,11 @@ fn main() {
 - **The error doesn't cover what a limit dropped.**
 - **Check categories from outside** with `CategoryName.of(text)`, `Limit.of(number)` and
   `Categories.of(list)`. They return none for an empty name, a limit below 1 and a repeated name,
-  which no plan can hold.
+  which no plan can hold. Say what happens then, as in
+  `Category { name: "view", limit: Limit.of(number) else fail BadSetting {} }`. Without the `else`,
+  that doesn't compile.
+- **For no limit,** leave `limit` out, or give it the constant `no_limit`. The field is an `i128`,
+  and `no_limit` is larger than any `Int`.
 
 ## What you have to do
 - **Supply secret, fresh bits,** as the example does. Anyone who can guess them can subtract the
@@ -241,7 +245,8 @@ The laws about whole runs are in proved.stet, and the sampler's steps are in noi
   refused. The checksum catches accidents, and not tampering: a forged save whose numbers agree is
   accepted.
 - **Misuse.** test/misuse.sh shows that the compiler won't let an importer copy or print a run, read
-  its ledger, change its plan or hand it ready-made noise.
+  its ledger, change its plan or hand it ready-made noise. test/bad_limits.sh tries seven ways from
+  a setting to a limit, and none starts a run on a bad setting.
 
 Memory grows with the contributors, the closed periods × the categories, and the users of each open
 period's limits, and not with the horizon. Ten million contributions from five million people over a

@@ -2,7 +2,7 @@
 
 import ./blocks
 import ./noise
-import ./totals { CategoryEstimate, Estimate, Plan, Refusal, Run }
+import ./totals { CategoryEstimate, Estimate, Plan, Refusal, Run, no_limit }
 
 const longest_horizon = Int.max_value()
 
@@ -38,8 +38,8 @@ pub fn limit_holds(plan: Plan, person: Text, calls: [Call], period: Int) -> Proo
   proof_only(
     every column,
     category in plan.categories {
-      if category.limit is some(most) {
-        full.counted_in(column, period) - without.counted_in(column, period) <= most
+      if category.limit != no_limit {
+        full.counted_in(column, period) - without.counted_in(column, period) <= category.limit
       }
     },
   )
@@ -250,8 +250,9 @@ spec fn differ_within_limits(a: Run, b: Run, person: Text) -> Bool {
   every column, category in a.plan.categories {
     every period: Int {
       added = a.counted_in(column, period) - b.counted_in(column, period)
-      if category.limit is some(most) {
-        added <= most and (period < a.closed() or added == a.used_by(person, column, period))
+      if category.limit != no_limit {
+        added <= category.limit
+          and (period < a.closed() or added == a.used_by(person, column, period))
       }
     }
   }

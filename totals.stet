@@ -26,11 +26,27 @@ pub type Epsilon = Millionths where it > 0
 pub type CategoryName = Text where not it.is_empty()
 pub type Limit = tally.Limit
 
+// It's larger than any Int, so no number that a caller reads can be mistaken for it.
+pub const no_limit: i128 = 1 << 63
+
 pub data Category {
   name: CategoryName,
-  // The most that one contributor can add to this category in one period.
-  limit: Limit? = none,
+  // The most that one contributor can add to this category in one period. It isn't optional, since
+  // the none from a failed check, such as `Limit.of(0)`, would then pass for no limit.
+  limit: i128 where 1 <= it <= no_limit = no_limit,
 }
+
+pub Category is Bytes {
+  version = 2
+  fn upgrade(take old: CategoryV1) -> Category {
+    Category { name: old.name, limit: old.limit else no_limit }
+  }
+}
+
+// A category as it was saved when its limit was optional.
+data CategoryV1 { name: CategoryName, limit: Limit? = none }
+
+pub CategoryV1 is Bytes
 
 // No name is repeated. Names are compared byte for byte.
 pub type Categories = List<Category> where it.is_empty() or has_distinct_names(it)
@@ -687,12 +703,15 @@ fn Plan.check_range(self, start: Int, end: Int) fails Refusal {
 
 internal fn Plan.columns(self) -> Int { max(@categories.size, 1) }
 
-// Returns each column's limit.
+// Returns each column's limit, or none if it has no limit.
 internal fn Plan.limits(self) -> List<Limit?> {
   claim result.size == max(@categories.size, 1)
-  claim every column, limit in result { limit == @categories.get(column)?.limit }
+  claim every column, limit in result {
+    (limit else no_limit) == (@categories.get(column)?.limit else no_limit)
+  }
 
-  if @categories.is_empty() { [none] } else { @categories.map(category => category.limit) }
+  if @categories.is_empty() { return [none] }
+  @categories.map(category => Limit.of(category.limit))
 }
 
 internal fn Plan.first_levels(self) -> Levels {

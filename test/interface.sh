@@ -12,17 +12,19 @@ trap 'rm -f "$expected"' EXIT
 
 cat > "$expected" <<'END'
 totals.stet
-totals has: Cap Categories Category CategoryEstimate CategoryName Epsilon Estimate Limit Millionths Periods Plan Refusal Run
+totals has: Cap Categories Category CategoryEstimate CategoryName Epsilon Estimate Limit Millionths Periods Plan Refusal Run no_limit
 pub type Periods = Int where it >= 1
 pub type Cap = ledger.Cap
 pub type Millionths = Decimal(6)
 pub type Epsilon = Millionths where it > 0
 pub type CategoryName = Text where not it.is_empty()
 pub type Limit = tally.Limit
+pub const no_limit: i128 = 1 << 63
 pub data Category {
   name: CategoryName,
-  limit: Limit? = none,
+  limit: i128 where 1 <= it <= no_limit = no_limit,
 }
+pub Category is Bytes
 pub type Categories = List<Category> where it.is_empty() or has_distinct_names(it)
 pub data Plan {
   periods: Periods,

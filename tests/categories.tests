@@ -1,8 +1,9 @@
 // Uses categories as an importer would.
 
 import codec
+import crc
 import random
-import totals { Categories, Category, CategoryName, Estimate, Limit, Plan, Run }
+import totals { Categories, Category, CategoryName, Estimate, Limit, Plan, Run, no_limit }
 
 const exact = Plan {
   periods: 4,
@@ -77,6 +78,19 @@ test "a limit may exceed the cap" {
   limit: Limit = each(9, Int.max_value())
   var run = Run.new(Plan { ..exact, categories: [Category { name: "a", limit }] })
   expect run.add("ann", 0, limit, "a") == 5
+}
+
+test "a limit is kept whether it's written out or read, and leaving it out means no limit" {
+  from_outside = Limit.of("1".to_int() else 0) else panic("1 is a limit")
+  (view, counted) = each(
+    (Category { name: "view", limit: 1 }, 1),
+    (Category { name: "view", limit: from_outside }, 1),
+    (Category { name: "view" }, 5),
+    (Category { name: "view", limit: no_limit }, 5),
+  )
+
+  var run = Run.new(Plan { periods: 3, cap: 5, epsilon: 1, categories: [view] })
+  expect run.add("ann", 0, 9, "view") == counted
 }
 
 fn final_save_size(plan: Plan, category: Str?) -> Int {
@@ -196,9 +210,51 @@ test "a plan without categories takes no name, and its earlier save gives the sa
   run.close(0, () => left.pop() else panic("nine words are enough"))
   expect run.estimate(0, 1).total == 1
 
-  restored = Run.restore(codec.from_hex(earlier_save) else panic("it's hex"))
+  restored = Run.restore(from_hex(earlier_save))
   expect run.breakdown(0, 1).is_empty() and restored.breakdown(0, 1).is_empty()
   expect restored.estimate_of([], 0, 1) == Estimate { total: 0, standard_error: 0.0 }
   expect restored.estimate_of(["view"], 0, 1) fails :unknown_category
   expect restored.estimate(0, 1) == run.estimate(0, 1) and restored.save() == run.save()
+}
+
+// The last version whose limits were optional wrote these, so never write them again. Export has no
+// limit, and Ann has added 1 to view in period 0. View's limit is 2, and then the largest Int.
+const earlier_limit = "840000d970f0f271f902858e0e1446cf57dd9ebea104e005a202df30eeeb4476696577024665"
+  + "78706f7274e01c0010a5d4e88400009627cf57149e026243616e6e0105a205c80497171c5d32a3eeeb62006243616e"
+  + "6e0162000101600260600060e0a201af9960602af5eaf1"
+
+const earlier_largest_limit = "840000d970f0f271f902858e0e1446cf57dd9ebea104e005a202df30eeeb44766965"
+  + "771fffffffffffffff7f466578706f7274e01c0010a5d4e88400009627cf57149e026243616e6e0105a205c8049717"
+  + "1c5d32a3eeeb62006243616e6e0162000101601fffffffffffffff7f60600060e0a201af996060e6858f12"
+
+fn from_hex(hex: Str) -> List<u8> { codec.from_hex(hex) else panic("it's hex") }
+
+test "an earlier save keeps its limits, and its lack of one" {
+  var run = Run.restore(from_hex(earlier_limit))
+  expect run.plan.categories == exact.categories[..2]
+  expect run.add("ann", 0, 9, "view") == 1
+  expect run.add("ann", 0, 9, "export") == 3
+  close_until(edit run, 1)
+  expect totals_by_name(run, 0, 1) == "view 2, export 3"
+}
+
+test "the largest limit is still a limit, in an earlier save as in a new run" {
+  categories: Categories = [
+    Category { name: "view", limit: Int.max_value() },
+    Category { name: "export" },
+  ]
+  var run = Run.new(Plan { ..exact, categories })
+  _ = run.add("ann", 0, 1, "view")
+  expect Run.restore(from_hex(earlier_largest_limit)).save() == run.save()
+  expect Run.restore(run.save()).plan.categories[0].limit == Int.max_value()
+}
+
+test "a limit below 1 in a save isn't taken for no limit" {
+  (good, unlimited) =
+    each((from_hex(earlier_limit), "e0"), (Run.new(exact).save(), "62001f0000000000000080"))
+  from = concat(["export", from_hex(unlimited)])
+  to = concat(["export", from_hex(each("00", "20"))])  // These are 0 and -1.
+  var saved = good[..good.size - 4].replace(from, to)
+  saved.put_be32(crc.crc32(0, saved))
+  expect Run.restore(saved) fails :damaged
 }

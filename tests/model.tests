@@ -1,7 +1,7 @@
 // Compares a Run with a plain list of contributions, over generated calls.
 
 import random
-import totals { Categories, Category, Estimate, Plan, Run }
+import totals { Categories, Category, Estimate, Plan, Run, no_limit }
 
 type Person = ann | bo | cy
 type Feature = view | download | share
@@ -158,7 +158,8 @@ test "the same holds with any categories and limits" (
   steps: List<Step>,
   seed: Int,
 ) {
-  categories = limits.map((feature, limit) => Category { name: feature.name, limit })
+  categories =
+    limits.map((feature, limit) => Category { name: feature.name, limit: limit else no_limit })
   to_the_end = List.filled(13, Step.close_next)
   expect_agreement(Plan { periods, cap, epsilon: 1, categories }, steps + to_the_end, seed)
 }
