@@ -220,6 +220,14 @@ pub fn save_and_restore(run: Run) -> ProofOnly<Bool> fails Refusal {
   proof_only(identical(restored, run))
 }
 
+// A save shows what a run holds, and nothing of the order in which it came.
+pub fn save_both(a: Run, b: Run) -> ProofOnly<Bool> {
+  claim result
+
+  (first, second) = (a.save(), b.save())
+  proof_only(first == second or not a.matches(b))
+}
+
 spec fn can_answer(run: Run, chosen: [Text], start: Int, end: Int) -> Bool {
   0 <= start <= end <= run.closed()
     and run.plan.lists_all(chosen)

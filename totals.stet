@@ -773,6 +773,11 @@ pub spec fn Plan.column_of(self, category: Str?) -> Int? {
   @categories.find_where(listed => listed.name == category)
 }
 
+// Whether two runs hold the same things, in whatever order their Maps were filled.
+internal spec fn Run.matches(self, other: Run) -> Bool {
+  @plan == other.plan and @ledger == other.ledger and @trees == other.trees
+}
+
 // Whether this is `earlier` with the same horizon or a later one.
 internal spec fn Plan.extends(self, earlier: Plan) -> Bool {
   @periods >= earlier.periods

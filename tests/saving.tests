@@ -71,3 +71,70 @@ test "an earlier save keeps its answers, and loses its order when it's saved aga
   expect run.estimate(0, 3).standard_error.to_fixed(9) == "19.991669097"
   expect run.save() == save_after_one_a_period(limited, ["bo", "cy", "ann"])
 }
+
+type Person = ann | bo | cy | di
+type Period = Int where 0 <= it <= 3
+type Amount = Int where 0 <= it <= 3
+type Closed = Int where 0 <= it <= 4
+type Feature = view | download
+
+data Contribution { person: Person, feature: Feature, period: Period, amount: Amount }
+
+const view_limit = 2
+
+fn add_to(edit run: Run, contribution: Contribution) -> Int {
+  Contribution { person, feature, period, amount } = contribution
+  category: Str? = if run.plan.categories.is_empty() { none } else { feature.name }
+  run.add(person.name, period, amount, category)
+}
+
+// Has people trade units wherever no open period's limit would show it.
+fn trade(edit units: List<Contribution>, plan: Plan, closed: Int, edit rng: random.Rng) {
+  for at in 0..units.size {
+    (other, before) = (rng.below(units.size), units)
+    is_on_record = [units[at], units[other]].any(unit => {
+      plan.categories.size > 0 and unit.feature == :view and unit.period >= closed
+    })
+
+    (units[at].person, units[other].person) = (before[other].person, before[at].person)
+    is_over_limit =
+      units.any(unit => unit.feature == :view and units.count(same => same == unit) > view_limit)
+    if is_on_record or is_over_limit { units = before }
+  }
+}
+
+test "any two ways to the same totals and spending give the same save" (
+  contributions: List<Contribution>,
+  closed: Closed,
+  has_categories: Bool,
+  seed: Int,
+) {
+  var plan = Plan { periods: 4, cap: 6, epsilon: 1 }
+  if has_categories {
+    plan.categories = [Category { name: "view", limit: view_limit }, Category { name: "download" }]
+  }
+
+  var first = Run.new(plan), units = List<Contribution>()
+  for contribution in contributions {
+    units.grow_by(add_to(edit first, contribution), Contribution { ..contribution, amount: 1 })
+  }
+
+  for end in 1..=closed { close_until(edit first, end) }
+
+  // The second run takes just what counted, a unit at a time and in another order. It restarts now
+  // and then, and closes each period as early as it can.
+  var second = Run.new(plan), rng = random.new(seed)
+  trade(edit units, plan, closed, edit rng)
+  rng.shuffle(edit units)
+  while second.closed() < closed or not units.is_empty() {
+    if second.closed() < closed and units.all(unit => unit.period > second.closed()) {
+      close_until(edit second, second.closed() + 1)
+    } else if units.pop() is some(unit) {
+      expect add_to(edit second, unit) == 1
+    }
+
+    if rng.chance(0.1) { second = Run.restore(second.save()) }
+  }
+
+  expect first.save() == second.save()
+}
