@@ -29,8 +29,11 @@
 10. For one range, the total of several categories is exactly the sum of their separate totals.
 11. The horizon never moves earlier.
 12. A refused extension changes nothing.
-13. A restart keeps the new horizon.
+13. A restart keeps the new horizon. It changes no answer, and nobody's remaining cap or limit.
 14. A limit below 1 never starts a run, and is never taken for no limit.
+15. Apart from what counted, a save never shows the order in which contributions came. Two runs give
+    the same save if they have the same plan, noise and exact totals, and each person has spent the
+    same of the cap and of each open period's limits.
 
 ## Other rules that a user would notice
 - A contribution counts as far as it fits, in the order of the calls. So a heavy contributor counts

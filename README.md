@@ -160,6 +160,10 @@ fn main() {
 - **Publish only estimates and breakdowns.** What `add` returns, what `save` returns and how long
   any call takes aren't protected. Close periods and extend the run on a schedule that doesn't
   depend on the data.
+- **Keep a save as private as the raw data.** It doesn't show the order in which contributions came.
+  But it has everyone's key, what each has spent and the exact totals, and those can still show who
+  took part in a closed period. A save from an earlier version does show the order, so restore it,
+  save again and delete the old one.
 - **Close each period once.** Store `run.save()` after a close and before you publish from that
   period, and carry on only from the latest save, in one process. Closing a period again from an
   older save, or starting a second run on the same data, spends epsilon again.
@@ -168,7 +172,8 @@ fn main() {
 These hold for any plan, any calls and any bits. The privacy guarantee itself isn't among them: see
 "What's only tested". They say nothing of a call that runs out of memory or whose `random_bits`
 panics, and those about draws assume that `random_bits` doesn't itself close a run. Where a rule
-leaves out one person, all the other calls stay the same, including each `close` and `extend`.
+leaves out one person, all the other calls stay the same, including each `close`, `extend` and
+restart.
 
 **Totals and answers**
 - A contribution to an open period counts in that period and its own category, up to what's left of
@@ -176,7 +181,7 @@ leaves out one person, all the other calls stay the same, including each `close`
 - Leaving out one person changes the capped total of any range, over all categories, by no more than
   the cap. It changes a category's total for one period by no more than its limit.
 - Once a range has been answered, it gives the same answers after any further `add`, `close` and
-  `extend` calls.
+  `extend` calls and restarts.
 - No call that edits a run moves its horizon earlier, changes its cap, epsilon, categories or a
   closed block, or gives anyone back some of the cap or of an open period's limit.
 - An extension is refused exactly when it's shorter, and otherwise the plan shows its number. The
@@ -194,12 +199,16 @@ leaves out one person, all the other calls stay the same, including each `close`
 - A breakdown lists every category in the plan's order, and the total of any of them is exactly the
   sum of their lines.
 - A refused `add`, `close` or `extend` changes nothing.
-- Restoring a save from this version gives the same run, with the same horizon. Saves from earlier
+- Restoring a save from this version gives the same run, apart from the order of its records. It has
+  the same horizon, and everyone has as much left of their cap and limits. Saves from earlier
   versions are only tested.
+- Two runs give the same save, byte for byte, if they have the same plan and noisy totals, and the
+  same records in any order. Those are the exact totals, and what each person has spent of the cap
+  and of each open period's limits. That a contribution which counts for nothing leaves no record is
+  only tested.
 - All the categories close together.
 - Once a period closes, the run drops its record of who used that period's limits. That doesn't
-  make a save anonymous. It still has the exact totals, and what each contributor has spent, in the
-  order that they first counted. Those can show who took part in a closed period.
+  make a save anonymous: see "What you have to do".
 - No call panics and no sum wraps round, whatever bytes the run was restored from. A save is only
   accepted if its exact totals add up to what its contributors have spent.
 
@@ -243,7 +252,8 @@ The laws about whole runs are in proved.stet, and the sampler's steps are in noi
   an extended plan's errors compare with those of other plans is only tested.
 - **Saves.** Tests show that saves from earlier versions still restore, and that a damaged one is
   refused. The checksum catches accidents, and not tampering: a forged save whose numbers agree is
-  accepted.
+  accepted. Generated histories that end with the same totals and spending are compared for the same
+  save.
 - **Misuse.** test/misuse.sh shows that the compiler won't let an importer copy or print a run, read
   its ledger, change its plan or hand it ready-made noise. test/bad_limits.sh tries seven ways from
   a setting to a limit, and none starts a run on a bad setting.
@@ -257,7 +267,7 @@ and 1.3 GB.
 ## If you add a call
 Apart from `add` and `save`, no call may tell its caller anything about the contributions but noisy
 totals of closed periods. Two checks keep a new call from doing so, under any name, and
-test/leaks.sh tries 15 such edits against them.
+test/leaks.sh tries 16 such edits against them.
 
 - **The compiler** refuses any public call in totals.stet that reaches an exact total, open or
   closed, or what a contributor has used of the cap or a limit, through today's methods of the

@@ -4,6 +4,7 @@
 // The totals are kept in columns, which share the cap and close together.
 
 import bytes { Bytes }
+import ./order { is_sorted_by_key, sorted_by_key }
 import ./tally { Limit, Tally, Total, adds_up }
 
 must not panic
@@ -131,6 +132,15 @@ pub fn Ledger.close_next(edit self) {
   for edit tally in @tallies { tally.close_next() }
 }
 
+// Returns the same ledger, with no trace of the order in which contributions came.
+pub fn Ledger.sorted(self) -> Ledger {
+  claim result == self and result.is_sorted()
+
+  spent = sorted_by_key(@spent)
+  proof permutation_of_equal_maps(spent, @spent)
+  Ledger { cap: @cap, spent, tallies: @tallies.map(tally => tally.sorted()) }
+}
+
 // A Map has 2^56 contributors at most, and each has spent less than 2^63.
 fn total_of(spent: [Int]) -> i128 {
   claim result == spent.sum() and result <= 1 << 119
@@ -149,6 +159,10 @@ pub spec fn Ledger.counted_in(self, column: Int, period: Int) -> Int {
 pub spec fn Ledger.used_by(self, contributor: Str, column: Int, period: Int) -> Int {
   if period < 0 or period > Int.max_value() { return 0 }
   if 0 <= column < @tallies.size { @tallies[column].used_by(contributor, period) } else { 0 }
+}
+
+pub spec fn Ledger.is_sorted(self) -> Bool {
+  is_sorted_by_key(@spent) and every tally in @tallies { tally.is_sorted() }
 }
 
 // Whether these are some of the first `count` columns, in order and once each.
@@ -171,12 +185,34 @@ pub proof fn columns_fit(ledger: Ledger, columns: [Int], count: Int) {
   if columns.last() is some(last) { columns_fit(ledger, columns[..columns.size - 1], last) }
 }
 
-pub proof fn copy_is_identical(a: Ledger, b: Ledger) {
+pub proof fn copy_is_equal(a: Ledger, b: Ledger) {
   require bytes.is_copy(a, b)
+  claim a == b
+
+  prove a.spent == b.spent
+  prove every column, one in a.tallies { one == b.tallies[column] } by {
+    tally.copy_is_equal(one, b.tallies[column])
+  }
+}
+
+pub proof fn only_one_is_sorted(a: Ledger, b: Ledger) {
+  require a == b and a.is_sorted() and b.is_sorted()
   claim identical(a, b)
 
   maps_go_by_entries()
+  order.keys_line_up(a.spent, b.spent)
+  prove identical(a.spent.entry_list(), b.spent.entry_list())
   prove every column, one in a.tallies { identical(one, b.tallies[column]) } by {
-    tally.copy_is_identical(one, b.tallies[column])
+    tally.only_one_is_sorted(one, b.tallies[column])
+  }
+}
+
+pub proof fn equals_agree(a: Ledger, middle: Ledger, b: Ledger) {
+  require a == middle and b == middle
+  claim a == b
+
+  prove a.spent == b.spent
+  prove every column, one in a.tallies { one == b.tallies[column] } by {
+    tally.equals_agree(one, middle.tallies[column], b.tallies[column])
   }
 }

@@ -7,7 +7,7 @@ import ./totals { CategoryEstimate, Estimate, Plan, Refusal, Run, no_limit }
 const longest_horizon = Int.max_value()
 
 pub data Contribution { contributor: Text, period: Int, amount: Int, category: Text? }
-pub type Call = add(Contribution) | close(Int) | extend(Int)
+pub type Call = add(Contribution) | close(Int) | extend(Int) | restart
 
 // With and without one person, the exact total of any range differs by no more than the cap, over
 // all the categories together. It's no lower with them in any category.
@@ -82,6 +82,7 @@ fn run_both(plan: Plan, person: Text, calls: [Call]) -> (Run, Run) fails Refusal
       :add(contribution) => add_to_both(edit full, edit without, person, contribution)
       :close(period) => close_both(edit full, edit without, person, period)
       :extend(periods) => extend_both(edit full, edit without, person, periods)
+      :restart => restart_both(edit full, edit without, person)
     }
   }
 
@@ -129,6 +130,17 @@ fn extend_both(edit full: Run, edit without: Run, person: Text, periods: Int) fa
   proof shares_follow_columns(full, without, old full, old without, 0, full.plan.columns())
 }
 
+fn restart_both(edit full: Run, edit without: Run, person: Text) fails Refusal {
+  proved require are_neighbors(full, without, person)
+  claim succeeds and full.plan == old full.plan and are_neighbors(full, without, person)
+
+  save_and_restore(edit full)
+  save_and_restore(edit without)
+  proof totals_follow_periods(full, old full, 0, 0)
+  proof totals_follow_periods(without, old without, 0, 0)
+  proof shares_follow_columns(full, without, old full, old without, 0, full.plan.columns())
+}
+
 // Asks each kind of question about a range, makes any other calls, and asks again. The answers are
 // still there, unchanged.
 pub fn ask_twice(
@@ -142,7 +154,7 @@ pub fn ask_twice(
 
   first = answers(run, chosen, start, end)
   for call in calls {
-    // An add or an extension touches no noisy block, and a close only makes new ones.
+    // An add, an extension or a restart touches no noisy block, and a close only makes new ones.
     invariant run.plan.extends(old run.plan) and run.closed() >= end
     invariant every column in 0..run.plan.columns() {
       run.noisy_over(column, start, end) == (old run).noisy_over(column, start, end)
@@ -154,6 +166,7 @@ pub fn ask_twice(
       }
       :close(period) => run.close(period, random_bits) catch _ { continue }
       :extend(periods) => run.extend(periods) catch _ { continue }
+      :restart => save_and_restore(edit run)
     }
   }
 
@@ -212,12 +225,19 @@ pub fn close_with_callers_bits(edit run: Run, period: Int) fails Refusal {
   run.close(period, random_bits)
 }
 
-// A restart changes nothing, so the laws above hold across one too.
-pub fn save_and_restore(run: Run) -> ProofOnly<Bool> fails Refusal {
-  claim succeeds and result
+// A restart changes nothing but the order of the run's Maps, so everyone has as much left of their
+// cap and limits.
+pub fn save_and_restore(edit run: Run) fails Refusal {
+  claim succeeds and run.matches(old run) and run.closed() == (old run).closed()
+  claim every person: Text { have_same_room(run, old run, person) }
+  claim every column: Int {
+    every period: Int {
+      run.counted_in(column, period) == (old run).counted_in(column, period)
+    }
+  }
 
-  restored = Run.restore(run.save())
-  proof_only(identical(restored, run))
+  saved = run.save()
+  run = Run.restore(saved)
 }
 
 // A save shows what a run holds, and nothing of the order in which it came.
@@ -225,6 +245,7 @@ pub fn save_both(a: Run, b: Run) -> ProofOnly<Bool> {
   claim result
 
   (first, second) = (a.save(), b.save())
+  prove if a.matches(b) { first == second } by { totals.only_one_save(a, b, first, second) }
   proof_only(first == second or not a.matches(b))
 }
 

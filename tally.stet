@@ -1,6 +1,7 @@
 // The true totals of one column, and who has used its limit. Nothing here is safe to publish.
 
 import bytes { Bytes }
+import ./order { is_sorted_by_key, sorted_by_key }
 
 must not panic
 
@@ -144,6 +145,17 @@ pub fn Tally.close_next(edit self) {
   @running.push(earlier + total)
 }
 
+// Returns the same tally, with its open periods and their users in sorted order.
+pub fn Tally.sorted(self) -> Tally {
+  claim result == self and result.is_sorted()
+
+  var used = sorted_by_key(@used)
+  for _, edit amounts in used { amounts = sorted_by_key(amounts) }
+  open = sorted_by_key(@open)
+  proof permutation_of_equal_maps(open, @open)
+  Tally { overall: @overall, open, running: @running, limit: @limit, used }
+}
+
 // It subtracts, since the totals in a forged save could be too large to add.
 pub fn adds_up(first: i128, others: [i128], whole: i128) -> Bool {
   claim result == (first >= 0 and others.all(total => total >= 0) and first + others.sum() == whole)
@@ -171,6 +183,12 @@ pub spec fn Tally.counted_in(self, period: Int) -> Int {
   }
 }
 
+pub spec fn Tally.is_sorted(self) -> Bool {
+  is_sorted_by_key(@open)
+    and is_sorted_by_key(@used)
+    and every _, amounts in @used { is_sorted_by_key(amounts) }
+}
+
 // Whether this is `before` with one more period closed.
 pub spec fn Tally.is_closed_from(self, before: Tally) -> Bool {
   @closed() == before.closed() + 1
@@ -192,9 +210,39 @@ proof fn totals_fit(tally: Tally) {
   claim every _, total in tally.open { 0 <= total <= tally.overall }
 }
 
-pub proof fn copy_is_identical(a: Tally, b: Tally) {
+pub proof fn copy_is_equal(a: Tally, b: Tally) {
   require bytes.is_copy(a, b)
+  claim a == b
+
+  prove a.open == b.open
+  prove a.used == b.used
+}
+
+pub proof fn only_one_is_sorted(a: Tally, b: Tally) {
+  require a == b and a.is_sorted() and b.is_sorted()
   claim identical(a, b)
 
   maps_go_by_entries()
+  order.keys_line_up(a.open, b.open)
+  order.keys_line_up(a.used, b.used)
+  prove every i in 0..a.used.size {
+    identical(a.used.entry_list()[i].value, b.used.entry_list()[i].value)
+  } by {
+    order.keys_line_up(a.used.entry_list()[i].value, b.used.entry_list()[i].value)
+    prove identical(
+      a.used.entry_list()[i].value.entry_list(),
+      b.used.entry_list()[i].value.entry_list(),
+    )
+  }
+
+  prove identical(a.open.entry_list(), b.open.entry_list())
+  prove identical(a.used.entry_list(), b.used.entry_list())
+}
+
+pub proof fn equals_agree(a: Tally, middle: Tally, b: Tally) {
+  require a == middle and b == middle
+  claim a == b
+
+  prove a.open == b.open
+  prove a.used == b.used
 }

@@ -12,7 +12,7 @@ pub module
 import bytes { Bytes }
 import crc
 import ./blocks { Block, Levels }
-import ./ledger { Ledger, copy_is_identical }
+import ./ledger { Ledger }
 import ./noise
 import ./tally { Tally }
 import ./tree { Tree }
@@ -165,6 +165,7 @@ claim never uses Tally.open_total except [Run.add]
 claim never uses Tally.total_before except [Run.close]
 claim never uses Ledger.overall except [Run.restore]
 claim never uses Tally.is_empty_from except [Run.restore]
+claim never uses Ledger.sorted except [Run.save]
 claim never uses bytes.encode except [Run.save]
 
 data SavedRun { plan: Plan, ledger: Ledger, trees: List<Tree> }
@@ -463,19 +464,28 @@ pub fn Plan.standard_error_of(self, chosen: [Text], start: Int, end: Int) -> F64
 
 // Returns the whole state, for `Run.restore`. It has the contributors and the exact totals, so keep
 // it as private as the raw data. Store it after each close and before publishing from that period,
-// or a restart would close the period again with other noise.
+// or a restart would close the period again with other noise. People and open periods are listed in
+// sorted order, so that it doesn't show who came first.
 pub fn Run.save(self) -> List<u8> {
-  claim is_save_of(result, self)
+  claim any parts: SavedRun {
+    is_save_of(result, parts) and are_sorted_parts_of(parts, self)
+  }
 
-  var saved = bytes.encode(SavedRun { plan: @plan, ledger: @ledger, trees: @trees })
+  parts = SavedRun { plan: @plan, ledger: @ledger.sorted(), trees: @trees }
+  var saved = bytes.encode(parts)
   saved.put_be32(crc.crc32(0, saved))
+  prove is_save_of(saved, parts) and are_sorted_parts_of(parts, self)
   saved
 }
 
 // Carries on from the latest `save`. An earlier one would forget noise that has been published.
 pub fn Run.restore(saved: [u8]) -> Run fails Refusal {
-  claim every run: Run {
-    if is_save_of(saved, run) { succeeds and identical(result, run) }
+  claim every written: SavedRun {
+    every run: Run {
+      if is_save_of(saved, written) and are_parts_of(written, run) {
+        succeeds and result.matches(run)
+      }
+    }
   }
 
   // Without the checksum, a damaged number could change an answer, or give someone more of the cap.
@@ -484,20 +494,16 @@ pub fn Run.restore(saved: [u8]) -> Run fails Refusal {
   if crc.crc32(0, body) != checksum { fail :damaged }
 
   parts = bytes.try_decode<SavedRun>(body) else fail :damaged
-  prove every run: Run {
-    if is_save_of(saved, run) { are_parts_of(parts, run) }
+  prove every written: SavedRun {
+    every run: Run {
+      if is_save_of(saved, written) and are_parts_of(written, run) { are_parts_of(parts, run) }
+    }
   } by {
-    copy_is_identical(parts.ledger, run.ledger)
+    ledger.copy_is_equal(parts.ledger, written.ledger)
+    ledger.equals_agree(parts.ledger, written.ledger, run.ledger)
   }
 
-  restored = Run.from_parts(parts)
-  prove every run: Run {
-    if is_save_of(saved, run) { identical(restored, run) }
-  } by {
-    parts_make_the_run(restored, run)
-  }
-
-  restored
+  Run.from_parts(parts)
 }
 
 fn Run.from_parts(take parts: SavedRun) -> Run fails Refusal {
@@ -878,15 +884,18 @@ spec fn is_index_of(names: Set<Text>, categories: [Category]) -> Bool {
     and every column, category in categories { names.items()[column].key == category.name }
 }
 
-spec fn is_save_of(saved: [u8], run: Run) -> Bool {
+spec fn is_save_of(saved: [u8], parts: SavedRun) -> Bool {
   if saved.size < 4 { return false }
   body = saved[..saved.size - 4]
-  saved.be32(saved.size - 4) == crc.crc32(0, body)
-    and bytes.spells(body, SavedRun { plan: run.plan, ledger: run.ledger, trees: run.trees })
+  saved.be32(saved.size - 4) == crc.crc32(0, body) and bytes.spells(body, parts)
 }
 
 spec fn are_parts_of(parts: SavedRun, run: Run) -> Bool {
-  parts.plan == run.plan and identical(parts.ledger, run.ledger) and parts.trees == run.trees
+  parts.plan == run.plan and parts.ledger == run.ledger and parts.trees == run.trees
+}
+
+spec fn are_sorted_parts_of(parts: SavedRun, run: Run) -> Bool {
+  are_parts_of(parts, run) and parts.ledger.is_sorted()
 }
 
 proof fn periods_add_up(run: Run, column: Int, start: Int, end: Int) {
@@ -922,10 +931,19 @@ internal proof fn extension_keeps_errors(later: Plan, earlier: Plan, cover: [Blo
   }
 }
 
-proof fn parts_make_the_run(a: Run, b: Run) {
-  require a.plan == b.plan and identical(a.ledger, b.ledger) and a.trees == b.trees
-  claim identical(a, b)
+internal proof fn only_one_save(a: Run, b: Run, first: [u8], second: [u8]) {
+  require a.matches(b)
+  require any parts: SavedRun { is_save_of(first, parts) and are_sorted_parts_of(parts, a) }
+  require any parts: SavedRun { is_save_of(second, parts) and are_sorted_parts_of(parts, b) }
+  claim first == second
 
-  maps_go_by_entries()
-  prove identical(a.names.items(), b.names.items())
+  prove every one: SavedRun {
+    every other: SavedRun {
+      if are_sorted_parts_of(one, a) and are_sorted_parts_of(other, b) { identical(one, other) }
+    }
+  } by {
+    ledger.equals_agree(other.ledger, b.ledger, a.ledger)
+    ledger.equals_agree(one.ledger, a.ledger, other.ledger)
+    ledger.only_one_is_sorted(one.ledger, other.ledger)
+  }
 }

@@ -53,6 +53,7 @@ breaks_claim 'pub fn Run.is_quiet(self) -> Bool { @ledger.is_empty_from(@closed(
 breaks_claim 'pub fn Run.exact(self) -> i128 { @ledger.total(0, 0, @closed()) }'
 breaks_claim 'pub fn took_part(run: Run, name: Str) -> Bool { run.ledger.spent_by(name) > 0 }'
 breaks_claim 'pub fn Run.room(edit self, name: Str) -> Int { @ledger.add(name, 0, @closed(), 1) }'
+breaks_claim 'pub fn Run.is_tidy(self) -> Bool { @ledger.sorted() == @ledger }'
 breaks_claim 'pub fn Run.size(self) -> Int { bytes.encode(@ledger).size }'
 breaks_claim 'pub Run is Shown { fn text(self) -> Text { "{@ledger.total(0, 0, 0)}" } }'
 
