@@ -110,6 +110,9 @@ Refusal is Shown {
 // only overflow if the bits or the save were rigged, and then the question is refused as damaged.
 const columns_sure_to_fit = 1 << 19
 
+// Searching a plan for this many names is quicker than making an index of all its categories.
+const few_names = 8
+
 // It's unique because a copy could close the same period again with other noise, and the average of
 // the two answers would be closer to the truth than the plan allows.
 pub unique type Run {
@@ -411,7 +414,7 @@ pub fn Run.estimate_of(self, chosen: [Text], start: Int, end: Int) -> Estimate f
   }
 
   @check_closed(start, end)
-  @estimate_columns(@plan.find_columns(@names, chosen), start, end)
+  @estimate_columns(@plan.find_columns(chosen, name => @names.position(name)), start, end)
 }
 
 // Returns every category's own estimate, in the plan's order.
@@ -458,7 +461,13 @@ pub fn Plan.standard_error_of(self, chosen: [Text], start: Int, end: Int) -> F64
   claim if succeeds { @is_error(result, @columns_of(chosen).size, start, end) }
 
   @check_range(start, end)
-  columns = @find_columns(names_of(@categories), chosen)
+  columns = if chosen.size <= few_names {
+    @find_columns(chosen, name => @categories.find_where(category => category.name == name))
+  } else {
+    names = names_of(@categories)
+    @find_columns(chosen, name => names.position(name))
+  }
+
   @error_of_blocks(columns.size, blocks.cover(start, end, @first_levels()))
 }
 
@@ -664,14 +673,14 @@ fn Run.find_column(self, category: Str?) -> Int? {
 }
 
 // Returns the chosen names' columns, in order and once each.
-fn Plan.find_columns(self, names: Set<Text>, chosen: [Text]) -> List<Int> fails Refusal {
-  proved require is_index_of(names, @categories)
+fn Plan.find_columns(self, chosen: [Text], find: pure fn(Str) -> Int?) -> List<Int> fails Refusal {
+  proved require every name in chosen { find(name) == @column_of(name) }
   claim if @lists_all(chosen) { succeeds } else { fails :unknown_category }
   claim if succeeds {
     result == @columns_of(chosen) and ledger.are_columns(result, @categories.size)
   }
 
-  var columns = chosen.map(name => names.position(name) else fail Refusal.unknown_category)
+  var columns = chosen.map(name => find(name) else fail Refusal.unknown_category)
   columns.sort()
   columns.dedup()
   spec listed = @columns_of(chosen)
@@ -679,8 +688,8 @@ fn Plan.find_columns(self, names: Set<Text>, chosen: [Text]) -> List<Int> fails 
     0 <= column < @categories.size and chosen.has(@categories[column].name)
   }
 
-  prove every name in chosen { names.position(name) is some(column) and columns.has(column) }
-  prove every column, category in @categories { names.position(category.name) == column }
+  prove every name in chosen { find(name) is some(column) and columns.has(column) }
+  prove every column, category in @categories { @column_of(category.name) == column }
   prove every column in columns { listed.has(column) } by {
     prove range_list(0, @categories.size)[column] == column
   }
