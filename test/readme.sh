@@ -1,5 +1,5 @@
 #!/bin/sh
-# Releases README.md's example of categories in a new program that may only panic explicitly.
+# Releases README.md's examples in a new program that may only panic explicitly.
 set -eu
 
 package=$PWD
@@ -36,3 +36,14 @@ out/main | awk '
   { print }
   END { exit !(good == 2 && NR == 2) }
 '
+
+example 'Using it' | release
+example 'Extending a run' | release
+
+# It holds for other lists that are written out, up to the longest that README.md promises.
+for count in 1 3 100; do
+  list=$(seq "$count" | sed 's/.*/Category { name: "feature &", limit: & },/' | tr '\n' ' ')
+  program=$(example Categories | sed "s/categories: .*/categories: [$list],/")
+  echo "$program" | grep -q "feature $count"
+  echo "$program" | release
+done
