@@ -142,6 +142,8 @@ fn main() {
   which no plan can hold. Say what happens then, as in
   `Category { name: "view", limit: Limit.of(number) else fail BadSetting {} }`. Without the `else`,
   that doesn't compile.
+- **Under `must only panic explicitly`,** a list of up to 100 categories can be written out as above.
+  Make a longer one a `const`, or pass it through `Categories.of`.
 - **For no limit,** leave `limit` out, or give it the constant `no_limit`. The field is an `i128`,
   and `no_limit` is larger than any `Int`.
 
@@ -257,6 +259,8 @@ The laws about whole runs are in proved.stet, and the sampler's steps are in noi
 - **Misuse.** test/misuse.sh shows that the compiler won't let an importer copy or print a run, read
   its ledger, change its plan or hand it ready-made noise. test/bad_limits.sh tries seven ways from
   a setting to a limit, and none starts a run on a bad setting.
+- **The examples.** slow/readme.sh releases each in a new program with `must only panic explicitly`.
+  Run it by hand, from this folder, since it can take two minutes.
 
 Memory grows with the contributors, the closed periods × the categories, and the users of each open
 period's limits, and not with the horizon. Ten million contributions from five million people over a

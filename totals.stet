@@ -48,8 +48,21 @@ data CategoryV1 { name: CategoryName, limit: Limit? = none }
 
 pub CategoryV1 is Bytes
 
+// Comparing every pair of this many categories takes a few microseconds.
+const short_list = 100
+
 // No name is repeated. Names are compared byte for byte.
-pub type Categories = List<Category> where it.is_empty() or has_distinct_names(it)
+//
+// A short list is checked pair by pair, right here, so that an importer's release can prove the
+// rule of a list that's written out. It can't be relied on to see through a call.
+pub type Categories = List<Category>
+  where if it.size <= short_list {
+    every later in 0..it.size {
+      every earlier in 0..later { it[earlier].name != it[later].name }
+    }
+  } else {
+    has_distinct_names(it)
+  }
 
 // What's chosen before a run begins, without looking at the data. Only the horizon can move later.
 pub data Plan {

@@ -25,7 +25,7 @@ pub data Category {
   limit: i128 where 1 <= it <= no_limit = no_limit,
 }
 pub Category is Bytes
-pub type Categories = List<Category> where it.is_empty() or has_distinct_names(it)
+pub type Categories = List<Category> where if it.size <= short_list { every later in 0..it.size { every earlier in 0..later { it[earlier].name != it[later].name } } } else { has_distinct_names(it) }
 pub data Plan {
   periods: Periods,
   cap: Cap,

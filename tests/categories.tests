@@ -173,6 +173,15 @@ test "categories from outside can be checked" {
     and Run.new(Plan { ..exact, categories }).plan.categories.size == 2
 }
 
+test "a repeated name is found anywhere in a short list or a long one" {
+  size = each(3, 100, 101, 1000)
+  var list = features(size).map(name => Category { name })
+  expect Categories.of(list) is not none
+  (from, to) = each((0, 1), (0, size - 1), (size - 2, size - 1))
+  list[to] = Category { name: list[from].name, limit: 1 }
+  expect Categories.of(list) is none
+}
+
 test "a close that's refused closes no category" {
   var run = Run.new(noisy), rng = random.new(1), given = 0
   saved = run.save()
