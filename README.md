@@ -151,6 +151,13 @@ fn main() {
 - **Supply secret, fresh bits,** as the example does. Anyone who can guess them can subtract the
   noise, so don't use the `random` package or a fixed seed. The package can't tell whether bits are
   random, and doesn't try to spot a fixed seed, a short cycle or words that an earlier close used.
+- **Make all 64 bits of every word random.** A smaller number, such as one fresh, secret byte, is
+  widened to a `u64` and accepted. The error then looks right, but the noise skips values, so an
+  answer can show that someone took part. With 365 periods, cap 5 and epsilon 1, a third did.
+- **Don't let the bits stick partway through a close.** That's accepted as long as any two words
+  differed. The blocks that are drawn after it get the same noise, so subtracting one answer from
+  another can give an exact total, with or without categories. If your source fails, stop with a
+  panic, and never return its last word or a default.
 - **Draw a new word in each call of `random_bits`, and never run out.** A block takes some 20 words,
   but larger noise takes more, so a fixed supply would favor the draws with little noise.
 - **Keep epsilon small.** Any value above 0 is accepted, so that a service can test itself on exact
