@@ -1,13 +1,5 @@
 # Notes
 
-## Open question about the spec
-- **How much noise do an extended run's later periods get?** The ticket only shows an extension that
-  stays below the next power of two. Past it, blocks keep doubling, and the old scale would spend
-  more than epsilon. So the scale steps up for the new periods at each power of two, and nothing
-  earlier changes (README.md, "Extending a run"). The other safe way is to keep the scale and stop
-  the doubling. Single periods would then keep their error, but a long range's error would grow with
-  the square root of its length, and its time with its length.
-
 ## Rules that must always hold
 1. No contributor adds more than the cap over all categories and periods together, or more than a
    category's limit to it in one period.
@@ -50,5 +42,4 @@
 - A plan refuses to give the error of an unknown category, as a run does.
 - A period's noise doesn't depend on when the run was extended, or in how many steps. So a run
   that's extended before anything closes still isn't the same as one that was planned that long.
-- A new run that's started from an extended run's plan has the errors which that plan states.
 - A save that holds a contribution beyond its own horizon is refused as damaged.

@@ -50,7 +50,7 @@ at the data. Each number has to be above 0, so check one from outside with `Peri
 | `run.estimate_of(chosen, start, end)` | Returns the same for a list of categories' names. A name given twice counts once, and an empty list gives 0 with no error. |
 | `run.breakdown(start, end)` | Returns every category's `name`, `total` and `standard_error`, in the plan's order. It's empty if the plan has none. |
 | `plan.standard_error(start, end)`, `plan.standard_error_of(chosen, start, end)` | Return those errors before there's any data, to help you choose a plan. |
-| `run.save()`, `Run.restore(bytes)` | Carry a run across a restart. Earlier saves still restore, but an earlier version may not read a later one's save. |
+| `run.save()`, `Run.restore(bytes)` | Carry a run across a restart. Earlier saves still restore, but don't count on an earlier version to read a later one's. |
 
 A call that's refused fails with a `Refusal`, such as `:still_open` or `:beyond_horizon`, and
 changes nothing.
@@ -97,6 +97,8 @@ fn main() {
   takes one more block for each of those powers of two. Here the year's is 348 against 312. For 28
   periods extended to 256, it's 199 against 127. No other range has more.
 - **Ask `run.plan` for errors,** and not a new `Plan` with the same number of periods.
+- **Write a new plan for a new run.** One that's copied from an extended run keeps that run's noise,
+  even if you change its `periods`.
 
 ## Categories
 A plan may list categories, such as features or countries. They share one cap and one epsilon. A
@@ -175,7 +177,8 @@ fn main() {
   save again and delete the old one.
 - **Close each period once.** Store `run.save()` after a close and before you publish from that
   period, and carry on only from the latest save, in one process. Closing a period again from an
-  older save, or starting a second run on the same data, spends epsilon again.
+  older save, or starting a second run on the same data, spends epsilon again. Each save is the
+  whole run, so a backfill can close many periods and save once, before it publishes.
 
 ## What's proved
 These hold for any plan, any calls and any bits. The privacy guarantee itself isn't among them: see
