@@ -185,23 +185,12 @@ pub proof fn columns_fit(ledger: Ledger, columns: [Int], count: Int) {
   if columns.last() is some(last) { columns_fit(ledger, columns[..columns.size - 1], last) }
 }
 
-pub proof fn copy_is_equal(a: Ledger, b: Ledger) {
-  require bytes.is_copy(a, b)
-  claim a == b
-
-  prove a.spent == b.spent
-  prove every column, one in a.tallies { one == b.tallies[column] } by {
-    tally.copy_is_equal(one, b.tallies[column])
-  }
-}
-
 pub proof fn only_one_is_sorted(a: Ledger, b: Ledger) {
   require a == b and a.is_sorted() and b.is_sorted()
   claim identical(a, b)
 
   maps_go_by_entries()
   order.keys_line_up(a.spent, b.spent)
-  prove identical(a.spent.entry_list(), b.spent.entry_list())
   prove every column, one in a.tallies { identical(one, b.tallies[column]) } by {
     tally.only_one_is_sorted(one, b.tallies[column])
   }

@@ -389,9 +389,7 @@ proof fn stages_add_up(a: Run, b: Run, parts: Int, column: Int, end: Int) {
   claim loss_in_levels(a, b, parts, column, 63, end)
     <= allowance(a.plan, parts) * difference(a, b, column, 0, end)
 
-  if end == 0 {
-    no_loss(a, b, parts, column, 63)
-  } else {
+  if end > 0 {
     levels = a.plan.levels_at(end - 1)
     start = if levels == a.plan.first_levels() { 0 } else { 1 << (levels - 1) }
     prove start < end and a.plan.levels_at(start) == levels
@@ -402,10 +400,6 @@ proof fn stages_add_up(a: Run, b: Run, parts: Int, column: Int, end: Int) {
     ranges_join(b, column, 0, start, end)
     prove difference(a, b, column, start, end) >= 0
   }
-}
-
-proof fn no_loss(a: Run, b: Run, parts: Int, column: Int, levels: Int) {
-  claim loss_in_levels(a, b, parts, column, levels, 0) == 0
 }
 
 proof fn weight_fits(plan: Plan, parts: Int, period: Int) {

@@ -210,14 +210,6 @@ proof fn totals_fit(tally: Tally) {
   claim every _, total in tally.open { 0 <= total <= tally.overall }
 }
 
-pub proof fn copy_is_equal(a: Tally, b: Tally) {
-  require bytes.is_copy(a, b)
-  claim a == b
-
-  prove a.open == b.open
-  prove a.used == b.used
-}
-
 pub proof fn only_one_is_sorted(a: Tally, b: Tally) {
   require a == b and a.is_sorted() and b.is_sorted()
   claim identical(a, b)
@@ -236,7 +228,6 @@ pub proof fn only_one_is_sorted(a: Tally, b: Tally) {
   }
 
   prove identical(a.open.entry_list(), b.open.entry_list())
-  prove identical(a.used.entry_list(), b.used.entry_list())
 }
 
 pub proof fn equals_agree(a: Tally, middle: Tally, b: Tally) {

@@ -496,7 +496,6 @@ pub fn Run.save(self) -> List<u8> {
   parts = SavedRun { plan: @plan, ledger: @ledger.sorted(), trees: @trees }
   var saved = bytes.encode(parts)
   saved.put_be32(crc.crc32(0, saved))
-  prove is_save_of(saved, parts) and are_sorted_parts_of(parts, self)
   saved
 }
 
@@ -521,7 +520,6 @@ pub fn Run.restore(saved: [u8]) -> Run fails Refusal {
       if is_save_of(saved, written) and are_parts_of(written, run) { are_parts_of(parts, run) }
     }
   } by {
-    ledger.copy_is_equal(parts.ledger, written.ledger)
     ledger.equals_agree(parts.ledger, written.ledger, run.ledger)
   }
 
@@ -938,7 +936,7 @@ proof fn blocks_add_up(run: Run, column: Int, start: Int, end: Int) {
     // The exact total splits at `middle` too.
     periods_add_up(run, column, start, middle)
     periods_add_up(run, column, middle, end)
-    periods_add_up(run, column, start, end)
+    periods_add_up(run, column, start, end)  // The two parts make up this whole.
   }
 }
 
@@ -965,6 +963,8 @@ internal proof fn only_one_save(a: Run, b: Run, first: [u8], second: [u8]) {
     }
   } by {
     ledger.equals_agree(other.ledger, b.ledger, a.ledger)
+
+    // Both saved ledgers equal a's, so they equal each other.
     ledger.equals_agree(one.ledger, a.ledger, other.ledger)
     ledger.only_one_is_sorted(one.ledger, other.ledger)
   }
