@@ -478,3 +478,110 @@ test "a save can't bring in a bad name, or totals that nobody spent" {
   saved.put_be32(crc.crc32(0, saved))
   expect Run.restore(saved) fails :damaged
 }
+
+test "a range with several faults is refused for the first, by the run and by its plan" {
+  var run = Run.new(week), rng = random.new(1)
+  run.close_until(3, edit rng)
+  (start, end, refusal) = each(
+    (9, 8, Refusal.backward_range),
+    (-1, -2, Refusal.backward_range),
+    (-1, 9, Refusal.negative_period),
+    (5, 9, Refusal.beyond_horizon),
+  )
+
+  expect refusal_of(() => { _ = run.estimate(start, end) }) == refusal
+  expect refusal_of(() => { _ = week.standard_error(start, end) }) == refusal
+}
+
+test "an empty range gives 0 with no error, but a run refuses one past its closed periods" {
+  var run = Run.new(week), rng = random.new(1)
+  run.close_until(3, edit rng)
+  expect run.estimate(5, 5) fails :still_open
+  expect run.estimate(3, 3) == Estimate { total: 0, standard_error: 0.0 }
+  expect week.standard_error(5, 5) == 0.0 and week.standard_error(3, 3) == 0.0
+}
+
+test "a contribution's period is judged before its amount" {
+  var run = Run.new(Plan { periods: 4, cap: 5, epsilon: 1 }), rng = random.new(1)
+  run.close_until(1, edit rng)
+  expect run.add("ann", -1, -1) fails :negative_period
+  expect run.add("ann", 0, -1) fails :already_closed
+  expect run.add("ann", 1, -1) fails :negative_amount
+  expect run.add("ann", 4, -1) fails :beyond_horizon
+}
+
+test "keys are compared byte for byte, before and after a restart" {
+  var run = Run.new(Plan { periods: 3, cap: 2, epsilon: 1_000_000 }), rng = random.new(1)
+  keys = ["ann", "Ann", "ann ", ""]
+  for key in keys { expect run.add(key, 0, 9) == 2 }
+  run = Run.restore(run.save())
+  for key in keys { expect run.add(key, 0, 9) == 0 }
+  run.close_until(1, edit rng)
+  expect run.estimate(0, 1).total == 8
+}
+
+fn c_names(count: Size) -> List<Text> { List.filled_by(count, index => "c{index}") }
+
+const c0_to_c19 = Plan {
+  periods: 28,
+  cap: 10,
+  epsilon: 1,
+  categories: c_names(20).map(name => Category { name }),
+}
+
+// A plan searches for up to eight names, and makes an index for more.
+test "a plan and a run find the same categories for eight names and for nine" {
+  var run = Run.new(c0_to_c19), rng = random.new(1)
+  run.close_until(1, edit rng)
+  (chosen, error) =
+    each((c_names(8), "200.00"), (c_names(9), "212.13"), (c_names(8) + c_names(1), "200.00"))
+
+  expect c0_to_c19.standard_error_of(chosen, 0, 1).to_fixed(2) == error
+  expect run.estimate_of(chosen, 0, 1).standard_error.to_fixed(2) == error
+
+  unknown = c_names(8) + ["c20"]
+  expect c0_to_c19.standard_error_of(unknown, 0, 1) fails :unknown_category
+  expect run.estimate_of(unknown, 0, 1) fails :unknown_category
+}
+
+test "an empty choice of categories is refused if its range is, and otherwise gives 0" {
+  var run = Run.new(c0_to_c19), rng = random.new(1)
+  run.close_until(1, edit rng)
+  expect run.estimate_of([], each(0, 2), 2) fails :still_open
+  expect run.estimate_of([], 1, 0) fails :backward_range
+  expect run.estimate_of([], 0, 1) == Estimate { total: 0, standard_error: 0.0 }
+}
+
+const pilot = Plan { periods: 28, cap: 10, epsilon: 1 }
+
+test "an extended run's whole total has more error than that of a run planned that long" {
+  var run = Run.new(pilot)
+  run.extend(256)
+  expect run.plan.standard_error(0, 256).to_fixed(2) == "199.50"
+  expect Plan { ..pilot, periods: 256 }.standard_error(0, 256).to_fixed(2) == "127.28"
+}
+
+test "a plan that's copied from an extended run keeps that run's noise" {
+  var extended = Run.new(pilot), rng = random.new(1)
+  extended.extend(365)
+  var run = Run.new(Plan { ..extended.plan, periods: 7 })
+  run.close_until(1, edit rng)
+  expect run.estimate(0, 1).standard_error.to_fixed(2) == "70.71"
+  expect Plan { ..pilot, periods: 7 }.standard_error(0, 1).to_fixed(2) == "42.42"
+}
+
+test "the same bits give the same noise and save in an extended run with categories" {
+  categories: Categories = [Category { name: "view", limit: 1 }, Category { name: "export" }]
+  var run = Run.new(Plan { periods: 3, cap: 5, epsilon: 1, categories }), rng = random.new(1)
+  expect run.add("ann", 0, 9, "view") == 1
+  expect run.add("ann", 2, 9, "export") == 4
+  run.extend(9)
+  expect run.add("bo", 8, 2, "view") == 1
+  run.close_until(8, edit rng)
+  expect run.breakdown(0, 8)
+      .map(line => "{line.name} {line.total} {line.standard_error.to_fixed(2)}")
+    == ["view 30 29.15", "export -18 29.15"]
+
+  saved = run.save()
+  expect saved.size == 185 and codec.hex(saved.last_items(4)) == "607805d5"
+}
