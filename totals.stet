@@ -3,11 +3,10 @@
 // A Run caps each contributor, keeps totals over blocks of 1, 2, 4, … periods, and adds noise to
 // each block once, as it closes. An answer is the sum of a few of those blocks, so asking again, or
 // asking about other ranges, reveals nothing more.
-//
-// Each category has a column of totals and blocks, in the plan's order. A plan without categories
-// has one column.
 
 pub module
+
+part totals/plan, totals/names, totals/errors
 
 import bytes { Bytes }
 import crc
@@ -19,22 +18,9 @@ import ./tree { Tree }
 
 must not panic
 
-pub type Periods = Int where it >= 1
+// An importer can't see the modules that these come from.
 pub type Cap = ledger.Cap
-pub type Millionths = Decimal(6)
-pub type Epsilon = Millionths where it > 0
-pub type CategoryName = Text where not it.is_empty()
 pub type Limit = tally.Limit
-
-// It's larger than any Int, so no number that a caller reads can be mistaken for it.
-pub const no_limit: i128 = 1 << 63
-
-pub data Category {
-  name: CategoryName,
-  // The most that one contributor can add to this category in one period. It isn't optional, since
-  // the none from a failed check, such as `Limit.of(0)`, would then pass for no limit.
-  limit: i128 where 1 <= it <= no_limit = no_limit,
-}
 
 pub Category is Bytes {
   version = 2
@@ -47,36 +33,6 @@ pub Category is Bytes {
 data CategoryV1 { name: CategoryName, limit: Limit? = none }
 
 pub CategoryV1 is Bytes
-
-// Comparing every pair of this many categories takes a few microseconds.
-const short_list = 100
-
-// No name is repeated. Names are compared byte for byte.
-//
-// A short list is checked pair by pair, right here, so that an importer's release can prove the
-// rule of a list that's written out. It can't be relied on to see through a call.
-pub type Categories = List<Category>
-  where if it.size <= short_list {
-    every later in 0..it.size {
-      every earlier in 0..later { it[earlier].name != it[later].name }
-    }
-  } else {
-    has_distinct_names(it)
-  }
-
-// What's chosen before a run begins, without looking at the data. Only the horizon can move later.
-pub data Plan {
-  // The horizon. Periods are numbered from 0 to periods - 1.
-  periods: Periods,
-  // The most that one contributor can add, over all categories and periods together.
-  cap: Cap,
-  // The privacy budget of the whole run. A smaller one hides more, and adds more noise.
-  epsilon: Epsilon,
-  // If there are any, each contribution names one.
-  categories: Categories = [],
-  // The horizon that an extended run began with, which its noise depends on. `Run.extend` sets it.
-  original_periods: Periods? = none,
-}
 
 pub data Estimate {
   // The capped total plus noise, which can make it negative.
@@ -122,9 +78,6 @@ Refusal is Shown {
 // The totals of this many columns always add up within an i128. It's no limit on a plan. More can
 // only overflow if the bits or the save were rigged, and then the question is refused as damaged.
 const columns_sure_to_fit = 1 << 19
-
-// Searching a plan for this many names is quicker than making an index of all its categories.
-const few_names = 8
 
 // It's unique because a copy could close the same period again with other noise, and the average of
 // the two answers would be closer to the truth than the plan allows.
@@ -458,32 +411,6 @@ pub fn Run.breakdown(self, start: Int, end: Int) -> List<CategoryEstimate> fails
   lines
 }
 
-// Returns the standard error that a range's estimate will have. It depends on no data, so it can be
-// used to choose a plan.
-pub fn Plan.standard_error(self, start: Int, end: Int) -> F64 fails Refusal {
-  claim succeeds == (0 <= start <= end <= @periods)
-  claim if succeeds { @is_error(result, @columns(), start, end) }
-
-  @check_range(start, end)
-  @error_of_blocks(@columns(), blocks.cover(start, end, @first_levels()))
-}
-
-// Returns the same for the chosen categories together. For just one, it's the error in a breakdown.
-pub fn Plan.standard_error_of(self, chosen: [Text], start: Int, end: Int) -> F64 fails Refusal {
-  claim succeeds == (0 <= start <= end <= @periods and @lists_all(chosen))
-  claim if succeeds { @is_error(result, @columns_of(chosen).size, start, end) }
-
-  @check_range(start, end)
-  columns = if chosen.size <= few_names {
-    @find_columns(chosen, name => @categories.find_where(category => category.name == name))
-  } else {
-    names = names_of(@categories)
-    @find_columns(chosen, name => names.position(name))
-  }
-
-  @error_of_blocks(columns.size, blocks.cover(start, end, @first_levels()))
-}
-
 // Returns the whole state, for `Run.restore`. It has the contributors and the exact totals, so keep
 // it as private as the raw data. Store it after each close and before publishing from that period,
 // or a restart would close the period again with other noise. People and open periods are listed in
@@ -663,53 +590,6 @@ fn Run.estimate_columns(self, columns: [Int], start: Int, end: Int) -> Estimate 
   Estimate { total, standard_error: @plan.error_of_blocks(columns.size, cover) }
 }
 
-fn has_distinct_names(categories: [Category]) -> Bool {
-  claim result == categories.all_distinct(category => category.name)
-
-  sorted = categories.sorted_by(category => category.name[..])
-  every at in 1..sorted.size { sorted[at - 1].name < sorted[at].name }
-}
-
-fn names_of(categories: [Category]) -> Set<Text> {
-  Set.of(categories.map(category => Text(category.name)))
-}
-
-fn Run.find_column(self, category: Str?) -> Int? {
-  claim result == @plan.column_of(category)
-
-  match category {
-    some(name) => @names.position(name)
-    none => if @plan.categories.is_empty() { 0 } else { none }
-  }
-}
-
-// Returns the chosen names' columns, in order and once each.
-fn Plan.find_columns(self, chosen: [Text], find: pure fn(Str) -> Int?) -> List<Int> fails Refusal {
-  proved require every name in chosen { find(name) == @column_of(name) }
-  claim if @lists_all(chosen) { succeeds } else { fails :unknown_category }
-  claim if succeeds {
-    result == @columns_of(chosen) and ledger.are_columns(result, @categories.size)
-  }
-
-  var columns = chosen.map(name => find(name) else fail Refusal.unknown_category)
-  columns.sort()
-  columns.dedup()
-  spec listed = @columns_of(chosen)
-  prove every column in columns {
-    0 <= column < @categories.size and chosen.has(@categories[column].name)
-  }
-
-  prove every name in chosen { find(name) is some(column) and columns.has(column) }
-  prove every column, category in @categories { @column_of(category.name) == column }
-  prove every column in columns { listed.has(column) } by {
-    prove range_list(0, @categories.size)[column] == column
-  }
-
-  prove every column in listed { columns.has(column) }
-  proof same_members_sorted(columns, listed, (a, b) => a < b)
-  columns
-}
-
 fn Run.check_closed(self, start: Int, end: Int) fails Refusal {
   @plan.check_range(start, end)
   if end > @closed() { fail :still_open }
@@ -721,70 +601,6 @@ fn Run.check_open(self, period: Int) fails Refusal {
   if period < @closed() { fail :already_closed }
 }
 
-fn Plan.check_range(self, start: Int, end: Int) fails Refusal {
-  if start > end { fail :backward_range }
-  if start < 0 { fail :negative_period }
-  if end > @periods { fail :beyond_horizon }
-}
-
-internal fn Plan.columns(self) -> Int { max(@categories.size, 1) }
-
-// Returns each column's limit, or none if it has no limit.
-internal fn Plan.limits(self) -> List<Limit?> {
-  claim result.size == max(@categories.size, 1)
-  claim every column, limit in result {
-    (limit else no_limit) == (@categories.get(column)?.limit else no_limit)
-  }
-
-  if @categories.is_empty() { return [none] }
-  @categories.map(category => Limit.of(category.limit))
-}
-
-internal fn Plan.first_levels(self) -> Levels {
-  blocks.level_count(@original_periods else @periods)
-}
-
-internal fn Plan.levels_at(self, period: Int) -> Levels {
-  require period >= 0
-
-  blocks.levels_at(period, @first_levels())
-}
-
-// Returns the standard error of the sum of these blocks in each of `columns` columns.
-fn Plan.error_of_blocks(self, columns: Size, cover: [Block]) -> F64 {
-  require cover.size <= 126
-  proved require every block in cover { block.end <= cover[0].end }
-  claim @is_error_of_blocks(result, columns, cover)
-
-  // The latest block comes first, and has the largest scale.
-  if cover.first() is some(latest) and @levels_at(latest.end - 1) > @first_levels() {
-    var variance = 0.0
-    for at, block in cover {
-      invariant identical(variance, @variance_of(cover[..at]))
-
-      variance += @noise_scale(block.end - 1).variance()
-    }
-
-    return (F64(columns) * variance).sqrt()
-  }
-
-  // Adding up equal variances would round differently, and change errors that have been published.
-  F64(columns * cover.size).sqrt() * @noise_scale(0).standard_deviation()
-}
-
-// Returns the scale of the blocks that `period` completes. Each unit of a contributor's cap moves
-// one block on each of its period's levels, so the scale that hides them is cap * levels / epsilon.
-internal fn Plan.noise_scale(self, period: Int) -> noise.Scale {
-  spec first_levels = blocks.level_count(@original_periods else @periods)
-
-  require period >= 0
-  claim result.numerator == @cap * blocks.levels_at(period, first_levels) * 1_000_000
-  claim result.denominator == @epsilon.units
-
-  influence = i128(@cap) * @levels_at(period)
-  noise.Scale { numerator: influence * Epsilon(1).units, denominator: @epsilon.units }
-}
-
 // The claims are written in terms of these, which are never compiled, so no caller can read them.
 
 pub spec fn Run.spent_by(self, contributor: Str) -> Int { @ledger.spent_by(contributor) }
@@ -793,32 +609,9 @@ pub spec fn Run.used_by(self, contributor: Str, column: Int, period: Int) -> Int
   @ledger.used_by(contributor, column, period)
 }
 
-// The column that a contribution goes to, or none if the plan doesn't allow its category.
-pub spec fn Plan.column_of(self, category: Str?) -> Int? {
-  if @categories.is_empty() and category is none { return 0 }
-  @categories.find_where(listed => listed.name == category)
-}
-
 // Whether two runs hold the same things, in whatever order their Maps were filled.
 internal spec fn Run.matches(self, other: Run) -> Bool {
   @plan == other.plan and @ledger == other.ledger and @trees == other.trees
-}
-
-// Whether this is `earlier` with the same horizon or a later one.
-internal spec fn Plan.extends(self, earlier: Plan) -> Bool {
-  @periods >= earlier.periods
-    and (@original_periods else @periods) == (earlier.original_periods else earlier.periods)
-    and self == Plan { ..earlier, periods: @periods, original_periods: @original_periods }
-}
-
-internal spec fn Plan.lists_all(self, chosen: [Text]) -> Bool {
-  every name in chosen {
-    any category in @categories { category.name == name }
-  }
-}
-
-internal spec fn Plan.columns_of(self, chosen: [Text]) -> [Int] {
-  range_list(0, @categories.size).filter(column => chosen.has(@categories[column].name))
 }
 
 // A refusal has no noise, so its reason mustn't depend on the contributions.
@@ -870,26 +663,6 @@ spec fn Run.is_answer(self, answer: Estimate, columns: [Int], start: Int, end: I
     and @plan.is_error(answer.standard_error, columns.size, start, end)
 }
 
-spec fn Plan.is_error(self, error: F64, columns: Int, start: Int, end: Int) -> Bool {
-  @is_error_of_blocks(error, columns, blocks.covering(start, end, @first_levels()))
-}
-
-// An answer has a separate draw for each block of each of its columns, so their variances add up.
-spec fn Plan.is_error_of_blocks(self, error: F64, columns: Int, cover: [Block]) -> Bool {
-  draws = columns * cover.size
-  if columns < 0 or max(columns, draws) > Int.max_value() { return false }
-  if every block in cover { @levels_at(block.end - 1) == @first_levels() } {
-    identical(error, F64(draws).sqrt() * @noise_scale(0).standard_deviation())
-  } else {
-    identical(error, (F64(columns) * @variance_of(cover)).sqrt())
-  }
-}
-
-spec fn Plan.variance_of(self, cover: [Block]) -> F64 {
-  block = cover.last() else return 0.0
-  @variance_of(cover[..cover.size - 1]) + @noise_scale(block.end - 1).variance()
-}
-
 // Whether there are so many columns, with such large totals, that an i128 can't add them up.
 internal spec fn Run.overflows(self, columns: [Int], start: Int, end: Int) -> Bool {
   columns.size > columns_sure_to_fit and not every count in 0..=columns.size {
@@ -898,11 +671,6 @@ internal spec fn Run.overflows(self, columns: [Int], start: Int, end: Int) -> Bo
 }
 
 spec fn fits(total: Int) -> Bool { i128.min_value() <= total <= i128.max_value() }
-
-spec fn is_index_of(names: Set<Text>, categories: [Category]) -> Bool {
-  names.size == categories.size
-    and every column, category in categories { names.items()[column].key == category.name }
-}
 
 spec fn is_save_of(saved: [u8], parts: SavedRun) -> Bool {
   if saved.size < 4 { return false }
@@ -937,17 +705,6 @@ proof fn blocks_add_up(run: Run, column: Int, start: Int, end: Int) {
     periods_add_up(run, column, start, middle)
     periods_add_up(run, column, middle, end)
     periods_add_up(run, column, start, end)  // The two parts make up this whole.
-  }
-}
-
-internal proof fn extension_keeps_errors(later: Plan, earlier: Plan, cover: [Block]) {
-  require later.extends(earlier)
-  decreases cover.size
-  claim identical(later.variance_of(cover), earlier.variance_of(cover))
-  claim later.noise_scale(0) == earlier.noise_scale(0)
-
-  if cover.size > 0 {
-    extension_keeps_errors(later, earlier, cover[..cover.size - 1])
   }
 }
 

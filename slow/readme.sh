@@ -6,8 +6,9 @@ package=$PWD
 work=$(mktemp -d)
 trap 'rm -rf "$work"' EXIT
 cd "$work"
-mkdir totals
+mkdir -p totals/totals
 cp "$package"/*.stet totals
+cp "$package"/totals/*.stet totals/totals
 stet new program tool empty
 cd program
 stet add ../totals privacy/totals

@@ -13,26 +13,9 @@ trap 'rm -f "$expected"' EXIT
 cat > "$expected" <<'END'
 totals.stet
 totals has: Cap Categories Category CategoryEstimate CategoryName Epsilon Estimate Limit Millionths Periods Plan Refusal Run no_limit
-pub type Periods = Int where it >= 1
 pub type Cap = ledger.Cap
-pub type Millionths = Decimal(6)
-pub type Epsilon = Millionths where it > 0
-pub type CategoryName = Text where not it.is_empty()
 pub type Limit = tally.Limit
-pub const no_limit: i128 = 1 << 63
-pub data Category {
-  name: CategoryName,
-  limit: i128 where 1 <= it <= no_limit = no_limit,
-}
 pub Category is Bytes
-pub type Categories = List<Category> where if it.size <= short_list { every later in 0..it.size { every earlier in 0..later { it[earlier].name != it[later].name } } } else { has_distinct_names(it) }
-pub data Plan {
-  periods: Periods,
-  cap: Cap,
-  epsilon: Epsilon,
-  categories: Categories = [],
-  original_periods: Periods? = none,
-}
 pub data Estimate {
   total: i128,
   standard_error: F64,
@@ -49,10 +32,29 @@ pub fn Run.extend(edit self, periods: Int) fails Refusal
 pub fn Run.estimate(self, start: Int, end: Int) -> Estimate fails Refusal
 pub fn Run.estimate_of(self, chosen: [Text], start: Int, end: Int) -> Estimate fails Refusal
 pub fn Run.breakdown(self, start: Int, end: Int) -> List<CategoryEstimate> fails Refusal
-pub fn Plan.standard_error(self, start: Int, end: Int) -> F64 fails Refusal
-pub fn Plan.standard_error_of(self, chosen: [Text], start: Int, end: Int) -> F64 fails Refusal
 pub fn Run.save(self) -> List<u8>
 pub fn Run.restore(saved: [u8]) -> Run fails Refusal
+totals/plan.stet (part of totals)
+pub type Periods = Int where it >= 1
+pub type Millionths = Decimal(6)
+pub type Epsilon = Millionths where it > 0
+pub type CategoryName = Text where not it.is_empty()
+pub const no_limit: i128 = 1 << 63
+pub data Category {
+  name: CategoryName,
+  limit: i128 where 1 <= it <= no_limit = no_limit,
+}
+pub type Categories = List<Category> where if it.size <= short_list { every later in 0..it.size { every earlier in 0..later { it[earlier].name != it[later].name } } } else { has_distinct_names(it) }
+pub data Plan {
+  periods: Periods,
+  cap: Cap,
+  epsilon: Epsilon,
+  categories: Categories = [],
+  original_periods: Periods? = none,
+}
+totals/errors.stet (part of totals)
+pub fn Plan.standard_error(self, start: Int, end: Int) -> F64 fails Refusal
+pub fn Plan.standard_error_of(self, chosen: [Text], start: Int, end: Int) -> F64 fails Refusal
 ledger.stet
 pub type Cap = Int where it >= 1
 tally.stet

@@ -9,27 +9,32 @@ trap 'rm -rf "$copy"' EXIT
 cd "$copy"
 
 restore() {
-  rm -f ./*.stet
+  rm -rf ./*.stet totals
+  mkdir totals
   cp "$package"/*.stet .
+  cp "$package"/totals/*.stet totals
 }
 
-# Takes a line for totals.stet, which has to break one of its `never uses` claims.
+# The file that gets each new line.
+file=totals.stet
+
+# Takes a line, which has to break one of the `never uses` claims in totals.stet.
 breaks_claim() {
-  echo "$1" >> totals.stet
+  echo "$1" >> "$file"
   if report=$(stet check totals.stet 2>&1) || ! echo "$report" | grep -q 'error: other-route:'; then
-    printf 'Expected a broken claim from: %s\n%s\n' "$1" "$report"
+    printf 'Expected a broken claim from %s: %s\n%s\n' "$file" "$1" "$report"
     exit 1
   fi
 
   restore
 }
 
-# Takes a line for totals.stet, which has to compile, and then be noticed by interface.sh.
+# Takes a line, which has to compile, and then be noticed by interface.sh.
 changes_interface() {
-  echo "$1" >> totals.stet
+  echo "$1" >> "$file"
   stet check totals.stet
   if "$package/test/interface.sh"; then
-    printf 'Expected the interface to change with: %s\n' "$1"
+    printf 'Expected the interface to change with %s: %s\n' "$file" "$1"
     exit 1
   fi
 
@@ -73,3 +78,9 @@ import ./totals { Run }
 pub fn size_of(run: Run) -> Int { run.save().size }
 END
 changes_interface '// The new call is in another public module.'
+
+# Both checks reach into every part of totals.stet.
+for file in totals/*.stet; do
+  breaks_claim 'pub fn Run.exact(self) -> i128 { @ledger.total(0, 0, @closed()) }'
+  changes_interface 'pub fn Run.size(self) -> Int { @save().size }'
+done
