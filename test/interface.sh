@@ -15,7 +15,6 @@ totals.stet
 totals has: Cap Categories Category CategoryEstimate CategoryName Epsilon Estimate Limit Millionths Periods Plan Refusal Run no_limit
 pub type Cap = ledger.Cap
 pub type Limit = tally.Limit
-pub Category is Bytes
 pub data Estimate {
   total: i128,
   standard_error: F64,
@@ -32,8 +31,6 @@ pub fn Run.extend(edit self, periods: Int) fails Refusal
 pub fn Run.estimate(self, start: Int, end: Int) -> Estimate fails Refusal
 pub fn Run.estimate_of(self, chosen: [Text], start: Int, end: Int) -> Estimate fails Refusal
 pub fn Run.breakdown(self, start: Int, end: Int) -> List<CategoryEstimate> fails Refusal
-pub fn Run.save(self) -> List<u8>
-pub fn Run.restore(saved: [u8]) -> Run fails Refusal
 totals/plan.stet (part of totals)
 pub type Periods = Int where it >= 1
 pub type Millionths = Decimal(6)
@@ -55,6 +52,10 @@ pub data Plan {
 totals/errors.stet (part of totals)
 pub fn Plan.standard_error(self, start: Int, end: Int) -> F64 fails Refusal
 pub fn Plan.standard_error_of(self, chosen: [Text], start: Int, end: Int) -> F64 fails Refusal
+totals/saving.stet (part of totals)
+pub Category is Bytes
+pub fn Run.save(self) -> List<u8>
+pub fn Run.restore(saved: [u8]) -> Run fails Refusal
 ledger.stet
 pub type Cap = Int where it >= 1
 tally.stet
