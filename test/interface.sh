@@ -15,22 +15,13 @@ totals.stet
 totals has: Cap Categories Category CategoryEstimate CategoryName Epsilon Estimate Limit Millionths Periods Plan Refusal Run no_limit
 pub type Cap = ledger.Cap
 pub type Limit = tally.Limit
-pub data Estimate {
-  total: i128,
-  standard_error: F64,
-}
-pub data CategoryEstimate { name: Text, total: i128, standard_error: F64 }
 pub type Refusal = | negative_period | beyond_horizon | already_closed | still_open | earlier_period_open | backward_range | negative_amount | not_random | damaged | unknown_category | shorter_horizon
 Refusal is Shown
 pub unique type Run { pub readonly plan: Plan, … }
 pub fn Run.new(plan: Plan) -> Run
 pub fn Run.closed(self) -> Int
 pub fn Run.add(edit self, contributor: Str, period: Int, amount: Int = 1, category: Str? = none) -> Int fails Refusal
-pub fn Run.close(edit self, period: Int, random_bits: fn() -> u64) fails Refusal
 pub fn Run.extend(edit self, periods: Int) fails Refusal
-pub fn Run.estimate(self, start: Int, end: Int) -> Estimate fails Refusal
-pub fn Run.estimate_of(self, chosen: [Text], start: Int, end: Int) -> Estimate fails Refusal
-pub fn Run.breakdown(self, start: Int, end: Int) -> List<CategoryEstimate> fails Refusal
 totals/plan.stet (part of totals)
 pub type Periods = Int where it >= 1
 pub type Millionths = Decimal(6)
@@ -49,6 +40,17 @@ pub data Plan {
   categories: Categories = [],
   original_periods: Periods? = none,
 }
+totals/closing.stet (part of totals)
+pub fn Run.close(edit self, period: Int, random_bits: fn() -> u64) fails Refusal
+totals/answers.stet (part of totals)
+pub data Estimate {
+  total: i128,
+  standard_error: F64,
+}
+pub data CategoryEstimate { name: Text, total: i128, standard_error: F64 }
+pub fn Run.estimate(self, start: Int, end: Int) -> Estimate fails Refusal
+pub fn Run.estimate_of(self, chosen: [Text], start: Int, end: Int) -> Estimate fails Refusal
+pub fn Run.breakdown(self, start: Int, end: Int) -> List<CategoryEstimate> fails Refusal
 totals/errors.stet (part of totals)
 pub fn Plan.standard_error(self, start: Int, end: Int) -> F64 fails Refusal
 pub fn Plan.standard_error_of(self, chosen: [Text], start: Int, end: Int) -> F64 fails Refusal
