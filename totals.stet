@@ -222,7 +222,7 @@ pub fn Run.extend(edit self, periods: Int) fails Refusal {
 
   if periods < @plan.periods { fail :shorter_horizon }
   if periods == @plan.periods { return }
-  @plan.original_periods = @plan.original_periods else @plan.periods
+  @plan.original_periods = @plan.first_horizon()
   @plan.periods = periods
 }
 

@@ -76,9 +76,14 @@ internal fn Plan.limits(self) -> List<Limit?> {
   @categories.map(category => Limit.of(category.limit))
 }
 
-internal fn Plan.first_levels(self) -> Levels {
-  blocks.level_count(@original_periods else @periods)
+// Returns the horizon that the run began with, before any extension.
+internal fn Plan.first_horizon(self) -> Periods {
+  claim if @original_periods is some(original) { result == original } else { result == @periods }
+
+  @original_periods else @periods
 }
+
+internal fn Plan.first_levels(self) -> Levels { blocks.level_count(@first_horizon()) }
 
 internal fn Plan.levels_at(self, period: Int) -> Levels {
   require period >= 0
@@ -89,7 +94,7 @@ internal fn Plan.levels_at(self, period: Int) -> Levels {
 // Returns the scale of the blocks that `period` completes. Each unit of a contributor's cap moves
 // one block on each of its period's levels, so the scale that hides them is cap * levels / epsilon.
 internal fn Plan.noise_scale(self, period: Int) -> noise.Scale {
-  spec first_levels = blocks.level_count(@original_periods else @periods)
+  spec first_levels = blocks.level_count(@first_horizon())
 
   require period >= 0
   claim result.numerator == @cap * blocks.levels_at(period, first_levels) * 1_000_000
@@ -102,6 +107,6 @@ internal fn Plan.noise_scale(self, period: Int) -> noise.Scale {
 // Whether this is `earlier` with the same horizon or a later one.
 internal spec fn Plan.extends(self, earlier: Plan) -> Bool {
   @periods >= earlier.periods
-    and (@original_periods else @periods) == (earlier.original_periods else earlier.periods)
+    and @first_horizon() == earlier.first_horizon()
     and self == Plan { ..earlier, periods: @periods, original_periods: @original_periods }
 }
