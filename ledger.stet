@@ -15,17 +15,17 @@ pub type Cap = Int where it >= 1
 // A save is refused unless its ledger meets these claims.
 pub type Ledger { pub readonly cap: Cap, spent: Map<Text, Int>, tallies: List<Tally> }
   claim every _, amount in @spent { 0 <= amount <= @cap }
-  claim @tallies.size >= 1 and every tally in @tallies { tally.closed() == @tallies[0].closed() }
+  claim @tallies.size >= 1 and every counts in @tallies { counts.closed() == @tallies[0].closed() }
   // The totals hold just what the contributors have spent.
-  claim adds_up(0, @tallies.map(tally => tally.overall), total_of(@spent.values()))
+  claim adds_up(0, @tallies.map(counts => counts.overall), total_of(@spent.values()))
 
 pub Ledger is Bytes {
   is_saved = true
   version = 2
   fn upgrade(take old: LedgerV1) -> Ledger {
     LedgerV1 { cap, spent, open, running } = take old
-    tally = Tally.from_totals(total_of(spent.values()), open, running)
-    Ledger { cap, spent, tallies: [tally] }
+    counts = Tally.from_totals(total_of(spent.values()), open, running)
+    Ledger { cap, spent, tallies: [counts] }
   }
 }
 
@@ -54,7 +54,7 @@ pub fn Ledger.new(cap: Cap, limits: [Limit?]) -> Ledger {
 
 pub fn Ledger.columns(self) -> Int { @tallies.size }
 
-pub fn Ledger.limits(self) -> List<Limit?> { @tallies.map(tally => tally.limit) }
+pub fn Ledger.limits(self) -> List<Limit?> { @tallies.map(counts => counts.limit) }
 
 // Returns how many periods have closed.
 pub fn Ledger.closed(self) -> Int { @tallies[0].closed() }
@@ -63,7 +63,7 @@ pub fn Ledger.spent_by(self, contributor: Str) -> Int { @spent.get(contributor) 
 
 // Whether no column keeps anything for an open period from `start` on.
 pub fn Ledger.is_empty_from(self, start: Int) -> Bool {
-  @tallies.all(tally => tally.is_empty_from(start))
+  @tallies.all(counts => counts.is_empty_from(start))
 }
 
 // Returns a column's total for all the periods, open and closed.
@@ -127,9 +127,9 @@ pub fn Ledger.add(edit self, contributor: Str, column: Int, period: Int, amount:
 // Closes the earliest open period.
 pub fn Ledger.close_next(edit self) {
   claim @cap == old @cap and @columns() == (old self).columns() and identical(@spent, old @spent)
-  claim every column, tally in @tallies { tally.is_closed_from((old @tallies)[column]) }
+  claim every column, counts in @tallies { counts.is_closed_from((old @tallies)[column]) }
 
-  for edit tally in @tallies { tally.close_next() }
+  for edit counts in @tallies { counts.close_next() }
 }
 
 // Returns the same ledger, with no trace of the order in which contributions came.
@@ -138,7 +138,7 @@ pub fn Ledger.sorted(self) -> Ledger {
 
   spent = sorted_by_key(@spent)
   proof permutation_of_equal_maps(spent, @spent)
-  Ledger { cap: @cap, spent, tallies: @tallies.map(tally => tally.sorted()) }
+  Ledger { cap: @cap, spent, tallies: @tallies.map(counts => counts.sorted()) }
 }
 
 // A Map has 2^56 contributors at most, and each has spent less than 2^63.
@@ -162,7 +162,7 @@ pub spec fn Ledger.used_by(self, contributor: Str, column: Int, period: Int) -> 
 }
 
 pub spec fn Ledger.is_sorted(self) -> Bool {
-  is_sorted_by_key(@spent) and every tally in @tallies { tally.is_sorted() }
+  is_sorted_by_key(@spent) and every counts in @tallies { counts.is_sorted() }
 }
 
 // Whether these are some of the first `count` columns, in order and once each.
@@ -179,7 +179,7 @@ pub proof fn columns_fit(ledger: Ledger, columns: [Int], count: Int) {
   require are_columns(columns, count) and 0 <= count <= ledger.columns()
   decreases count
   claim ledger.overall_of(columns)
-    <= ledger.tallies[..count].sum(tally => tally.overall)
+    <= ledger.tallies[..count].sum(counts => counts.overall)
     <= 1 << 119
 
   if columns.last() is some(last) { columns_fit(ledger, columns[..columns.size - 1], last) }

@@ -69,18 +69,18 @@ pub unique type Run {
   claim @ledger.cap == @plan.cap and @ledger.limits() == @plan.limits()
   claim @ledger.closed() <= @plan.periods and @ledger.is_empty_from(@plan.periods)
   claim @trees.size == @ledger.columns() == @plan.columns()
-  claim every column, tree in @trees {
-    tree.rows.size == @ledger.closed()
-      and tree.has_shape(@plan.first_levels())
-      and tree.is_within_noise_of(@ledger.overall(column))
+  claim every column, noisy in @trees {
+    noisy.rows.size == @ledger.closed()
+      and noisy.has_shape(@plan.first_levels())
+      and noisy.is_within_noise_of(@ledger.overall(column))
   }
   // No method, even one that's added later, changes an answer, gives back any cap, or changes the
   // plan but to extend it.
   claim every pub method {
     @plan.extends(old @plan)
       and @closed() >= (old self).closed()
-      and every column, tree in old @trees {
-        @trees[column].rows[..(old self).closed()] == tree.rows
+      and every column, noisy in old @trees {
+        @trees[column].rows[..(old self).closed()] == noisy.rows
       }
       and every contributor: Text { @spent_by(contributor) >= (old self).spent_by(contributor) }
   }

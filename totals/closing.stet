@@ -39,7 +39,9 @@ pub fn Run.close(edit self, period: Int, random_bits: fn() -> u64) fails Refusal
   }
 
   claim @plan == old @plan
-  claim every column, tree in old @trees { @trees[column].rows[..(old self).closed()] == tree.rows }
+  claim every column, noisy in old @trees {
+    @trees[column].rows[..(old self).closed()] == noisy.rows
+  }
 
   // Refusing for any other reason, such as a draw's size or the contributions, would change the
   // noise. The words are judged together, once every category's blocks have been drawn.
@@ -142,28 +144,28 @@ fn Run.close_with(edit self, noises: [noise.Noise]) {
 }
 
 // Gives a column's tree the blocks that end with the period that the ledger has just closed.
-fn push_row(edit tree: Tree, ledger: Ledger, column: Int, noises: [noise.Noise]) {
-  spec closed = ledger.closed()
+fn push_row(edit noisy: Tree, exact: Ledger, column: Int, noises: [noise.Noise]) {
+  spec closed = exact.closed()
 
-  require 0 <= column < ledger.columns() and ledger.closed() == tree.rows.size + 1
-  require noises.size <= blocks.top_level_at(ledger.closed()) + 1
-  proved require tree.is_within_noise_of(ledger.overall(column))
-  claim tree.is_within_noise_of(ledger.overall(column))
-  claim tree.rows.size == closed and tree.rows[..closed - 1] == old tree.rows
-  claim tree.rows[closed - 1].size == noises.size
+  require 0 <= column < exact.columns() and exact.closed() == noisy.rows.size + 1
+  require noises.size <= blocks.top_level_at(exact.closed()) + 1
+  proved require noisy.is_within_noise_of(exact.overall(column))
+  claim noisy.is_within_noise_of(exact.overall(column))
+  claim noisy.rows.size == closed and noisy.rows[..closed - 1] == old noisy.rows
+  claim noisy.rows[closed - 1].size == noises.size
   claim every level, added in noises {
-    tree.value_of(Block { end: closed, level })
-      == ledger.total(column, closed - (1 << level), closed) + added
+    noisy.value_of(Block { end: closed, level })
+      == exact.total(column, closed - (1 << level), closed) + added
   }
 
-  end = ledger.closed()
+  end = exact.closed()
   var row = List<i128>()
   for level, block_noise in noises {
-    exact = ledger.total(column, Block { end, level }.start(), end)
-    row.push(exact + block_noise)
+    block_total = exact.total(column, Block { end, level }.start(), end)
+    row.push(block_total + block_noise)
   }
 
-  tree.push(row)
+  noisy.push(row)
 }
 
 // Whether a column's tree holds a noisy total for the 2^level periods just before `end`.

@@ -76,17 +76,17 @@ fn Run.from_parts(take parts: SavedRun) -> Run fails Refusal {
     if are_parts_of(old parts, run) { succeeds }
   }
 
-  SavedRun { plan, ledger, trees } = take parts
-  if ledger.cap != plan.cap or ledger.limits() != plan.limits() { fail :damaged }
-  if ledger.closed() > plan.periods or not ledger.is_empty_from(plan.periods) { fail :damaged }
-  if not (trees.size == ledger.columns() == plan.columns()) { fail :damaged }
-  for column, tree in trees {
-    if tree.rows.size != ledger.closed() { fail :damaged }
-    if not tree.has_shape(plan.first_levels()) { fail :damaged }
-    if not tree.is_within_noise_of(ledger.overall(column)) { fail :damaged }
+  SavedRun { plan, ledger: exact, trees } = take parts
+  if exact.cap != plan.cap or exact.limits() != plan.limits() { fail :damaged }
+  if exact.closed() > plan.periods or not exact.is_empty_from(plan.periods) { fail :damaged }
+  if not (trees.size == exact.columns() == plan.columns()) { fail :damaged }
+  for column, noisy in trees {
+    if noisy.rows.size != exact.closed() { fail :damaged }
+    if not noisy.has_shape(plan.first_levels()) { fail :damaged }
+    if not noisy.is_within_noise_of(exact.overall(column)) { fail :damaged }
   }
 
-  Run { names: names_of(plan.categories), plan, ledger, trees }
+  Run { names: names_of(plan.categories), plan, ledger: exact, trees }
 }
 
 // Whether two runs hold the same things, in whatever order their Maps were filled.
