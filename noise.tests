@@ -3,8 +3,8 @@ import random
 const draw_count = 40_000
 
 fn sample(scale: Scale) -> List<i128> {
-  var rng = random.new(1), draws = List<i128>(), seen = WordRange {}
-  for _ in 0..draw_count { draws.push(draw(scale, () => rng.next(), edit seen)) }
+  var rng = random.new(1), draws = List<i128>(), sampler = Sampler.new()
+  for _ in 0..draw_count { draws.push(sampler.draw(scale, () => rng.next())) }
   draws
 }
 
@@ -74,11 +74,11 @@ fn path_to(steps: i128, numerator: Term, is_positive: Bool) -> List<u64> {
 }
 
 fn draw_from(scale: Scale, words: [u64]) -> i128 {
-  var used = 0, seen = WordRange {}
-  value = draw(scale, () => {
+  var used = 0, sampler = Sampler.new()
+  value = sampler.draw(scale, () => {
     used += 1
     words[used - 1]
-  }, edit seen)
+  })
 
   expect used == words.size
   value
@@ -116,17 +116,17 @@ test "a source that only ever gives -0 fails" {
 test "a number past the last whole multiple is drawn again" {
   // 2^126 - 1 is a multiple of 3, and is the only number that has to be skipped.
   var words: List<u64> = [u64.max_value(), u64.max_value(), 0, 5].reversed()
-  var seen = WordRange {}
-  expect below(3, () => words.pop() else panic("four words are enough"), edit seen) == 2
+  var sampler = Sampler.new()
+  expect sampler.below(3, () => words.pop() else panic("four words are enough")) == 2
 }
 
 test "a source that's stuck at all zeros or all ones fails, and doesn't hang" {
   word = each(u64(0), u64.max_value())
-  var seen = WordRange {}
-  expect draw(Scale { numerator: 7, denominator: 3 }, () => word, edit seen) fails NotRandom {}
+  var sampler = Sampler.new()
+  expect sampler.draw(Scale { numerator: 7, denominator: 3 }, () => word) fails NotRandom {}
 }
 
 test "fair bits give a value at any scale" (scale: Scale, seed: Int) {
-  var rng = random.new(seed), seen = WordRange {}
-  expect draw(scale, () => rng.next(), edit seen) succeeds
+  var rng = random.new(seed), sampler = Sampler.new()
+  expect sampler.draw(scale, () => rng.next()) succeeds
 }

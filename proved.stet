@@ -220,7 +220,7 @@ pub fn close_with_callers_bits(edit run: Run, period: Int) fails Refusal {
     after random_bits returned _ { noise.note_word called }
   }
 
-  claim never uses noise.note_word except [noise.next_word]
+  claim never uses noise.note_word except [noise.Sampler.next_word]
 
   run.close(period, random_bits)
 }

@@ -15,7 +15,7 @@ import bytes { Bytes }
 import crc
 import ./blocks { Block, Levels }
 import ./ledger { Ledger }
-import ./noise
+import ./noise { Sampler }
 import ./tally { Tally }
 import ./tree { Tree }
 

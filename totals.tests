@@ -164,14 +164,14 @@ test "a close is refused just if all its words are equal, whatever was contribut
   (word, amount) = (each<u64>(1, 7, 12345), each(0, 5))
   for repeats in 0..80 {
     var bits = StickyBits { word, repeats }, same_bits = StickyBits { word, repeats }
-    var run = Run.new(year), rng = random.new(2), seen = noise.WordRange {}
+    var run = Run.new(year), rng = random.new(2), sampler = Sampler.new()
     _ = run.add("ann", 3, amount)
     run.close_until(3, edit rng)
     refusal = refusal_of(() => run.close(3, () => bits.next()))
 
     var totals = List<i128>()
     for _ in 0..3 {
-      totals.push(amount + noise.draw(year.noise_scale(3), () => same_bits.next(), edit seen))
+      totals.push(amount + sampler.draw(year.noise_scale(3), () => same_bits.next()))
     }
 
     expect bits.given == same_bits.given
@@ -218,7 +218,7 @@ test "the scale is cap * levels / epsilon, for large plans too" {
 
 test "all through a long run, each block's noise is the next draw from the caller's bits" {
   var run = Run.new(Plan { periods: 5000, cap: 7, epsilon: 0.5 })
-  var rng = random.new(1), same_rng = random.new(1), seen = noise.WordRange {}
+  var rng = random.new(1), same_rng = random.new(1), sampler = Sampler.new()
   scale = noise.Scale { numerator: 7 * 13 * 1_000_000, denominator: 500_000 }
   for end in 1..=5000 {
     _ = run.add("person {end}", end - 1, 3)
@@ -227,7 +227,7 @@ test "all through a long run, each block's noise is the next draw from the calle
 
     var length = 1
     while end % length == 0 {
-      drawn = noise.draw(scale, () => same_rng.next(), edit seen)
+      drawn = sampler.draw(scale, () => same_rng.next())
       expect run.estimate(end - length, end).total == 3 * length + drawn
       length *= 2
     }
@@ -455,11 +455,11 @@ test "a save whose noisy totals would overflow when its categories are added up 
 
 test "each category's blocks get the next draws, at the scale of a plan without categories" {
   var run = Run.new(with_categories(year, 5))
-  var rng = random.new(1), same_rng = random.new(1), seen = noise.WordRange {}
+  var rng = random.new(1), same_rng = random.new(1), sampler = Sampler.new()
   for period in 0..40 {
     run.close(period, () => rng.next())
     for total in run.trees.flat_map(tree => tree.rows[period]) {
-      expect total == noise.draw(year.noise_scale(period), () => same_rng.next(), edit seen)
+      expect total == sampler.draw(year.noise_scale(period), () => same_rng.next())
     }
   }
 }

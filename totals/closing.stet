@@ -46,17 +46,17 @@ pub fn Run.close(edit self, period: Int, random_bits: fn() -> u64) fails Refusal
   // Refusing for any other reason, such as a draw's size or the contributions, would change the
   // noise. The words are judged together, once every category's blocks have been drawn.
   claim (fails :not_random)
-    == (noise.draw failed _ or noise.draw called and not noise.words_differed())
+    == (Sampler.draw failed _ or Sampler.draw called and not noise.words_differed())
   claim if fails :not_random {
-    noise.draw failed _ or noise.draw.calls.size == @plan.columns() * new_blocks
+    Sampler.draw failed _ or Sampler.draw.calls.size == @plan.columns() * new_blocks
   }
 
   // Each new block of each category has a draw of its own, at the plan's scale for this period.
-  claim before noise.draw(scale, _) { scale == (old @plan).noise_scale((old self).closed()) }
+  claim before Sampler.draw(_, scale) { scale == (old @plan).noise_scale((old self).closed()) }
   claim if succeeds {
-    noise.draw.calls.size == @plan.columns() * new_blocks and every column in 0..@plan.columns() {
+    Sampler.draw.calls.size == @plan.columns() * new_blocks and every column in 0..@plan.columns() {
       every level in 0..new_blocks {
-        noise.draw.calls[column * new_blocks + level].result
+        Sampler.draw.calls[column * new_blocks + level].result
           == @noise_in(column, Block { end: period + 1, level })
       }
     }
@@ -67,17 +67,17 @@ pub fn Run.close(edit self, period: Int, random_bits: fn() -> u64) fails Refusal
 
   // The noise is drawn first, so that a failure changes nothing.
   scale = @plan.noise_scale(period)
-  var noises = List<noise.Noise>(), seen = noise.WordRange {}
+  var noises = List<noise.Noise>(), sampler = Sampler.new()
   for _ in 0..@plan.columns() * blocks.count_at(period + 1, @plan.first_levels()) {
-    invariant noise.draw.calls.size == noises.size
-    invariant every at, call in noise.draw.calls { call.result == noises[at] }
-    invariant noise.is_widened(noise.WordRange {}, seen)
+    invariant Sampler.draw.calls.size == noises.size
+    invariant every at, call in Sampler.draw.calls { call.result == noises[at] }
+    invariant noise.is_widened(Sampler.new(), sampler)
 
-    noises.push(noise.draw(scale, random_bits, edit seen) catch _ { fail :not_random })
+    noises.push(sampler.draw(scale, random_bits) catch _ { fail :not_random })
   }
 
   // One word would give each block the same noise, which subtracting two answers would cancel.
-  if not seen.has_different_words() { fail :not_random }
+  if not sampler.has_different_words() { fail :not_random }
 
   @close_with(noises)
 }
