@@ -17,7 +17,7 @@ import ./blocks { Block, Levels }
 import ./ledger { Ledger }
 import ./noise { Sampler }
 import ./tally { Tally }
-import ./tree { Tree }
+import ./tree { Row, Tree }
 
 must not panic
 

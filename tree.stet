@@ -7,7 +7,10 @@ import ./tally { Total }
 
 must not panic
 
-// Each closed period has a row, with the totals of the blocks that it completed, shortest first.
+// A number for each block that one period completes, shortest first.
+pub type Row = List<i128>
+
+// Each closed period has a row of noisy totals.
 pub type Tree { pub readonly rows: List<List<i128>> }
   claim every row in @rows { is_in_range(row) }
 
@@ -19,7 +22,7 @@ pub fn Tree.new() -> Tree {
   Tree { rows: [] }
 }
 
-pub fn Tree.push(edit self, take row: List<i128>) {
+pub fn Tree.push(edit self, take row: Row) {
   require is_in_range(row)
   claim @rows == old @rows + [old row]
 

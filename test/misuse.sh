@@ -40,7 +40,7 @@ refused not-printable 'Console.print("{run}")'
 refused not-comparable 'Console.print("{run == Run.new(run.plan)}")'
 
 # These would let the caller choose the noise, or shrink it partway through.
-refused not-public 'run.close_with([0])'
+refused not-public 'run.close_with([[0]])'
 refused private-field 'run.plan = Plan { ..run.plan, epsilon: 9 }'
 
 # A limit that fails its check isn't the same as no limit.

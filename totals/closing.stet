@@ -54,12 +54,11 @@ pub fn Run.close(edit self, period: Int, random_bits: fn() -> u64) fails Refusal
   // Each new block of each category has a draw of its own, at the plan's scale for this period.
   claim before Sampler.draw(_, scale) { scale == (old @plan).noise_scale((old self).closed()) }
   claim if succeeds {
-    Sampler.draw.calls.size == @plan.columns() * new_blocks and every column in 0..@plan.columns() {
-      every level in 0..new_blocks {
-        Sampler.draw.calls[column * new_blocks + level].result
-          == @noise_in(column, Block { end: period + 1, level })
+    Sampler.draw.calls.size == @plan.columns() * new_blocks
+      and draw_row.calls.size == @plan.columns()
+      and every column, call in draw_row.calls {
+        call.result is some(row) and row.size == new_blocks and @has_noise(column, period + 1, row)
       }
-    }
   }
 
   @check_open(period)
@@ -67,28 +66,65 @@ pub fn Run.close(edit self, period: Int, random_bits: fn() -> u64) fails Refusal
 
   // The noise is drawn first, so that a failure changes nothing.
   scale = @plan.noise_scale(period)
-  var noises = List<noise.Noise>(), sampler = Sampler.new()
-  for _ in 0..@plan.columns() * blocks.count_at(period + 1, @plan.first_levels()) {
-    invariant Sampler.draw.calls.size == noises.size
-    invariant every at, call in Sampler.draw.calls { call.result == noises[at] }
+  var sampler = Sampler.new(), rows = List<Row>()
+  rows.reserve_exact(@plan.columns())
+  for column in 0..@plan.columns() {
+    invariant rows.size == column == draw_row.calls.size
+    invariant Sampler.draw.calls.size == column * new_blocks
+    invariant every done, call in draw_row.calls { call.result == rows[done] }
+    invariant every row in rows { is_noise(row, new_blocks) }
     invariant noise.is_widened(Sampler.new(), sampler)
 
-    noises.push(sampler.draw(scale, random_bits) catch _ { fail :not_random })
+    rows.push(draw_row(edit sampler, scale, @new_blocks(), random_bits) catch _ {
+      fail :not_random
+    })
   }
 
   // One word would give each block the same noise, which subtracting two answers would cancel.
   if not sampler.has_different_words() { fail :not_random }
 
-  @close_with(noises)
+  @close_with(rows)
 }
 
-// Takes the noise for each block that ends with the earliest open period, a column at a time and
-// shortest first.
-fn Run.close_with(edit self, noises: [noise.Noise]) {
-  spec new_blocks = blocks.count_at((old self).closed() + 1, (old @plan).first_levels())
-
+// Returns how many blocks the earliest open period completes in each column.
+fn Run.new_blocks(self) -> Levels {
   require @closed() < @plan.periods
-  require noises.size == @plan.columns() * blocks.count_at(@closed() + 1, @plan.first_levels())
+
+  blocks.count_at(@closed() + 1, @plan.first_levels())
+}
+
+// Returns the noise for one column's new blocks.
+fn draw_row(
+  edit sampler: Sampler,
+  scale: noise.Scale,
+  new_blocks: Levels,
+  random_bits: fn() -> u64,
+) -> Row fails noise.NotRandom {
+  claim noise.is_widened(old sampler, sampler)
+  claim fails == (Sampler.draw failed _)
+  claim if succeeds {
+    is_noise(result, new_blocks)
+      and Sampler.draw.calls.size == new_blocks
+      and every level, call in Sampler.draw.calls { call.result == result[level] }
+  }
+
+  var row = Row()
+  row.reserve_exact(new_blocks)
+  for level in 0..new_blocks {
+    invariant is_noise(row, level) and Sampler.draw.calls.size == level
+    invariant every done, call in Sampler.draw.calls { call.result == row[done] }
+    invariant noise.is_widened(old sampler, sampler)
+
+    row.push(sampler.draw(scale, random_bits))
+  }
+
+  row
+}
+
+// Closes the earliest open period, given a row of noise for each column.
+fn Run.close_with(edit self, take rows: List<Row>) {
+  require @closed() < @plan.periods and rows.size == @plan.columns()
+  proved require every row in rows { is_noise(row, @new_blocks()) }
   claim @closed() == (old self).closed() + 1
   claim every column: Int {
     every period: Int {
@@ -105,16 +141,11 @@ fn Run.close_with(edit self, noises: [noise.Noise]) {
     }
   }
 
-  claim every column in 0..@plan.columns() {
-    every level in 0..new_blocks {
-      @noise_in(column, Block { end: @closed(), level }) == noises[column * new_blocks + level]
-    }
-  }
+  claim every column, row in old rows { @has_noise(column, @closed(), row) }
 
   @ledger.close_next()
   end = @ledger.closed()
-  levels = blocks.count_at(end, @plan.first_levels())
-  for column in 0..@trees.size {
+  for column, row in take rows {
     invariant @trees.size == old @trees.size
     invariant every later in column..@trees.size { @trees[later] == (old @trees)[later] }
     invariant every done in 0..column {
@@ -125,13 +156,13 @@ fn Run.close_with(edit self, noises: [noise.Noise]) {
     }
 
     invariant every done in 0..column {
-      every level in 0..levels {
+      every level, drawn in (old rows)[done] {
         @trees[done].value_of(Block { end, level })
-          == @ledger.total(done, end - (1 << level), end) + noises[done * levels + level]
+          == @ledger.total(done, end - (1 << level), end) + drawn
       }
     }
 
-    push_row(edit @trees[column], @ledger, column, noises[column * levels..(column + 1) * levels])
+    push_row(edit @trees[column], @ledger, column, row)
   }
 
   prove every column in 0..@plan.columns() {
@@ -143,29 +174,39 @@ fn Run.close_with(edit self, noises: [noise.Noise]) {
   }
 }
 
-// Gives a column's tree the blocks that end with the period that the ledger has just closed.
-fn push_row(edit noisy: Tree, exact: Ledger, column: Int, noises: [noise.Noise]) {
+// Adds the exact totals to a row of noise, and gives it to the column's tree. The row's blocks end
+// with the period that the ledger has just closed.
+fn push_row(edit noisy: Tree, exact: Ledger, column: Int, take row: Row) {
   spec closed = exact.closed()
 
   require 0 <= column < exact.columns() and exact.closed() == noisy.rows.size + 1
-  require noises.size <= blocks.top_level_at(exact.closed()) + 1
-  proved require noisy.is_within_noise_of(exact.overall(column))
+  require row.size <= blocks.top_level_at(exact.closed()) + 1
+  proved require is_noise(row, row.size) and noisy.is_within_noise_of(exact.overall(column))
   claim noisy.is_within_noise_of(exact.overall(column))
   claim noisy.rows.size == closed and noisy.rows[..closed - 1] == old noisy.rows
-  claim noisy.rows[closed - 1].size == noises.size
-  claim every level, added in noises {
+  claim noisy.rows[closed - 1].size == (old row).size
+  claim every level, drawn in old row {
     noisy.value_of(Block { end: closed, level })
-      == exact.total(column, closed - (1 << level), closed) + added
+      == exact.total(column, closed - (1 << level), closed) + drawn
   }
 
   end = exact.closed()
-  var row = List<i128>()
-  for level, block_noise in noises {
-    block_total = exact.total(column, Block { end, level }.start(), end)
-    row.push(block_total + block_noise)
+  for level, edit total in row {
+    total += exact.total(column, Block { end, level }.start(), end)
   }
 
   noisy.push(row)
+}
+
+spec fn is_noise(row: [i128], size: Int) -> Bool {
+  row.size == size and every drawn in row { -(1 << 100) <= drawn <= 1 << 100 }
+}
+
+// Whether this is the noise in a column's blocks that end at `end`.
+spec fn Run.has_noise(self, column: Int, end: Int, row: [i128]) -> Bool {
+  1 <= end <= Int.max_value()
+    and row.size <= 63
+    and every level, drawn in row { @noise_in(column, Block { end, level }) == drawn }
 }
 
 // Whether a column's tree holds a noisy total for the 2^level periods just before `end`.
