@@ -60,12 +60,11 @@ Refusal is Shown {
 // the two answers would be closer to the truth than the plan allows.
 pub unique type Run {
   pub readonly plan: Plan,
-  // A name's position here is its column.
-  names: Set<Text>,
+  lookup: NameLookup,
   ledger: Ledger,
   trees: List<Tree>,
 }
-  claim is_index_of(@names, @plan.categories)
+  claim @lookup.is_for(@plan.categories)
   claim @ledger.cap == @plan.cap and @ledger.limits() == @plan.limits()
   claim @ledger.closed() <= @plan.periods and @ledger.is_empty_from(@plan.periods)
   claim @trees.size == @ledger.columns() == @plan.columns()
@@ -126,7 +125,7 @@ pub fn Run.new(plan: Plan) -> Run {
 
   Run {
     plan,
-    names: names_of(plan.categories),
+    lookup: plan.name_index(),
     ledger: Ledger.new(plan.cap, plan.limits()),
     trees: List.filled(plan.columns(), Tree.new()),
   }
@@ -197,7 +196,7 @@ pub fn Run.add(
 
   @check_open(period)
   if amount < 0 { fail :negative_amount }
-  column = @find_column(category) else fail :unknown_category
+  column = @plan.find_column(category, @lookup) else fail :unknown_category
   @ledger.add(contributor, column, period, amount)
 }
 

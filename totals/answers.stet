@@ -56,7 +56,7 @@ pub fn Run.estimate_of(self, chosen: [Text], start: Int, end: Int) -> Estimate f
   }
 
   @check_closed(start, end)
-  @estimate_columns(@plan.find_columns(chosen, name => @names.position(name)), start, end)
+  @estimate_columns(@plan.find_columns(chosen, @lookup), start, end)
 }
 
 // Returns every category's own estimate, in the plan's order.

@@ -18,13 +18,7 @@ pub fn Plan.standard_error_of(self, chosen: [Text], start: Int, end: Int) -> F64
   claim if succeeds { @is_error(result, @columns_of(chosen).size, start, end) }
 
   @check_range(start, end)
-  columns = if chosen.size <= few_names {
-    @find_columns(chosen, name => @categories.find_where(category => category.name == name))
-  } else {
-    names = names_of(@categories)
-    @find_columns(chosen, name => names.position(name))
-  }
-
+  columns = @find_columns(chosen, @lookup_for(chosen))
   @error_of_blocks(columns.size, blocks.cover(start, end, @first_levels()))
 }
 

@@ -86,7 +86,7 @@ fn Run.from_parts(take parts: SavedRun) -> Run fails Refusal {
     if not noisy.is_within_noise_of(exact.overall(column)) { fail :damaged }
   }
 
-  Run { names: names_of(plan.categories), plan, ledger: exact, trees }
+  Run { lookup: plan.name_index(), plan, ledger: exact, trees }
 }
 
 // Whether two runs hold the same things, in whatever order their Maps were filled.
