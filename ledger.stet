@@ -5,7 +5,7 @@
 
 import bytes { Bytes }
 import ./order { is_sorted_by_key, sorted_by_key }
-import ./tally { Limit, Tally, Total, adds_up }
+import ./tally { ColumnLimit, Tally, Total, adds_up, no_limit }
 
 must not panic
 
@@ -38,7 +38,7 @@ type LedgerV1 { cap: Cap, spent: Map<Text, Int>, open: Map<Int, i128>, running: 
 pub LedgerV1 is Bytes
 
 // Takes each column's limit.
-pub fn Ledger.new(cap: Cap, limits: [Limit?]) -> Ledger {
+pub fn Ledger.new(cap: Cap, limits: [ColumnLimit]) -> Ledger {
   require limits.size >= 1
   claim result.cap == cap and result.limits() == limits and result.closed() == 0
   claim every contributor: Text { result.spent_by(contributor) == 0 }
@@ -54,7 +54,7 @@ pub fn Ledger.new(cap: Cap, limits: [Limit?]) -> Ledger {
 
 pub fn Ledger.columns(self) -> Int { @tallies.size }
 
-pub fn Ledger.limits(self) -> List<Limit?> { @tallies.map(counts => counts.limit) }
+pub fn Ledger.limits(self) -> List<ColumnLimit> { @tallies.map(counts => counts.column_limit()) }
 
 // Returns how many periods have closed.
 pub fn Ledger.closed(self) -> Int { @tallies[0].closed() }
@@ -85,13 +85,14 @@ pub fn Ledger.total(self, column: Int, start: Int, end: Int) -> Total {
 pub fn Ledger.add(edit self, contributor: Str, column: Int, period: Int, amount: Int) -> Int {
   spec within_cap = min(amount, old @cap - (old self).spent_by(contributor))
   spec used = (old self).used_by(contributor, column, period)
+  spec limit = (old self).limits()[column]
 
   require 0 <= column < @columns() and period >= @closed() and amount >= 0
-  claim if @limits()[column] is some(most) {
-    result == min(within_cap, most - used)
-      and @used_by(contributor, column, period) == used + result
-  } else {
+  claim if limit == no_limit {
     result == within_cap
+  } else {
+    result == min(within_cap, limit - used)
+      and @used_by(contributor, column, period) == used + result
   }
 
   claim @spent_by(contributor) == (old self).spent_by(contributor) + result

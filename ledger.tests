@@ -1,5 +1,5 @@
 test "the cap lasts for the whole run, and not for one period" {
-  var ledger = Ledger.new(5, [none])
+  var ledger = Ledger.new(5, [no_limit])
   expect ledger.add("ann", 0, 0, 3) == 3
   ledger.close_next()
   expect ledger.add("ann", 0, 1, 3) == 2
@@ -11,7 +11,7 @@ test "the cap lasts for the whole run, and not for one period" {
 }
 
 test "a contribution to a later period waits for that period to close" {
-  var ledger = Ledger.new(5, [none])
+  var ledger = Ledger.new(5, [no_limit])
   _ = ledger.add("ann", 0, 1, 4)
   ledger.close_next()
   expect ledger.total(0, 0, 1) == 0
@@ -20,13 +20,13 @@ test "a contribution to a later period waits for that period to close" {
 }
 
 test "a contributor who adds nothing isn't kept" {
-  var ledger = Ledger.new(5, [none])
+  var ledger = Ledger.new(5, [no_limit])
   expect ledger.add("ann", 0, 0, 0) == 0
-  expect ledger == Ledger.new(5, [none])
+  expect ledger == Ledger.new(5, [no_limit])
 }
 
 test "a total can be larger than an Int" {
-  var ledger = Ledger.new(Int.max_value(), [none])
+  var ledger = Ledger.new(Int.max_value(), [no_limit])
   for contributor in ["ann", "bo", "cy", "ann"] {
     _ = ledger.add(contributor, 0, 0, Int.max_value())
   }
@@ -36,7 +36,7 @@ test "a total can be larger than an Int" {
 }
 
 test "the columns share the cap, and each has its own totals" {
-  var ledger = Ledger.new(5, [none, none, none])
+  var ledger = Ledger.new(5, [no_limit, no_limit, no_limit])
   expect ledger.add("ann", 2, 0, 3) == 3
   expect ledger.add("ann", 0, 0, 3) == 2
   ledger.close_next()

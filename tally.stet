@@ -8,6 +8,12 @@ must not panic
 // The most that one contributor can add to one category in one period.
 pub type Limit = Int where it >= 1
 
+// It's larger than any Int, so it cuts no amount short, and no Limit can be mistaken for it.
+pub const no_limit: i128 = 1 << 63
+
+// A Limit, or `no_limit`.
+pub type ColumnLimit = i128 where 1 <= it <= no_limit
+
 // There's room here for the largest cap from every contributor that fits in memory.
 pub type Total = i128 where 0 <= it <= 1 << 119
 
@@ -19,11 +25,13 @@ pub type Tally {
   open: Map<Int, i128>,
   // For each closed period, its total together with those of all the earlier ones.
   running: List<i128>,
-  pub readonly limit: Limit? = none,
+  // The save format has none in place of `no_limit`. Callers go by `column_limit`.
+  limit: Limit? = none,
   // For each open period, how much of the limit each contributor has used.
   used: Map<Int, Map<Text, Int>> = Map(),
 }
-  // Only a column with a limit keeps who used it, and only until the period closes.
+  // Only a column with a limit keeps who used it, and only until the period closes. This has
+  // to name the field, since a save isn't tested against a claim that calls a method on self.
   claim every period, amounts in @used {
     period >= @running.size
       and @limit is some(most)
@@ -34,14 +42,15 @@ pub type Tally {
 
 pub Tally is Bytes
 
-pub fn Tally.new(limit: Limit?) -> Tally {
+pub fn Tally.new(limit: ColumnLimit) -> Tally {
   claim result.closed() == 0
     and result.overall == 0
-    and result.limit == limit
+    and result.column_limit() == limit
     and result.used.is_empty()
   claim every period: Int { result.open_total(period) == 0 }
 
-  Tally { overall: 0, open: Map(), running: [], limit }
+  as_saved: Limit? = if limit == no_limit { none } else { Limit(limit) }
+  Tally { overall: 0, open: Map(), running: [], limit: as_saved }
 }
 
 // Takes over the totals of a save from before there were categories.
@@ -56,13 +65,16 @@ pub fn Tally.from_totals(
   Tally { overall, open, running }
 }
 
+pub fn Tally.column_limit(self) -> ColumnLimit { @limit else no_limit }
+
 // Returns how many periods have closed.
 pub fn Tally.closed(self) -> Int { @running.size }
 
 pub fn Tally.open_total(self, period: Int) -> i128 { @open.get(period) else 0 }
 
 pub fn Tally.used_by(self, contributor: Str, period: Int) -> Int {
-  claim 0 <= result <= (@limit else 0)
+  claim 0 <= result <= @column_limit()
+  claim if @column_limit() == no_limit { result == 0 }
 
   @used.get(period)?.get(contributor) else 0
 }
@@ -91,10 +103,10 @@ pub fn Tally.add(edit self, contributor: Str, period: Int, amount: Int) -> Int {
   spec used = (old self).used_by(contributor, period)
 
   require period >= @closed() and amount >= 0 and @overall + amount <= 1 << 119
-  claim if @limit is some(most) {
-    result == min(amount, most - used) and @used_by(contributor, period) == used + result
-  } else {
+  claim if @column_limit() == no_limit {
     result == amount
+  } else {
+    result == min(amount, @column_limit() - used) and @used_by(contributor, period) == used + result
   }
 
   claim every person: Text {
@@ -110,7 +122,7 @@ pub fn Tally.add(edit self, contributor: Str, period: Int, amount: Int) -> Int {
     other == period or @open_total(other) == (old self).open_total(other)
   }
 
-  claim @limit == old @limit and @running == old @running
+  claim @column_limit() == (old self).column_limit() and @running == old @running
   claim every start in period + 1..=Int.max_value() {
     if (old self).is_empty_from(start) { @is_empty_from(start) }
   }
@@ -193,7 +205,7 @@ pub spec fn Tally.is_sorted(self) -> Bool {
 pub spec fn Tally.is_closed_from(self, before: Tally) -> Bool {
   @closed() == before.closed() + 1
     and @overall == before.overall
-    and @limit == before.limit
+    and @column_limit() == before.column_limit()
     and every start in 0..=Int.max_value() {
       if before.is_empty_from(start) { @is_empty_from(start) }
     }

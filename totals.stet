@@ -16,7 +16,7 @@ import crc
 import ./blocks { Block, Levels }
 import ./ledger { Ledger }
 import ./noise { Sampler }
-import ./tally { Tally }
+import ./tally { ColumnLimit, Tally }
 import ./tree { Row, Tree }
 
 must not panic
@@ -24,6 +24,9 @@ must not panic
 // An importer can't see the modules that these come from.
 pub type Cap = ledger.Cap
 pub type Limit = tally.Limit
+
+// It's larger than any Int, so no number that a caller reads can be mistaken for it.
+pub const no_limit: i128 = tally.no_limit
 
 pub type Refusal =
   | negative_period
@@ -157,12 +160,13 @@ pub fn Run.add(
 
   claim if fails { identical(self, old self) }
   claim if succeeds and named is some(column) {
-    if @plan.limits()[column] is some(most) {
-      used = (old self).used_by(contributor, column, period)
-      result == min(within_cap, most - used)
-        and @used_by(contributor, column, period) == used + result
-    } else {
+    limit = @plan.limits()[column]
+    used = (old self).used_by(contributor, column, period)
+    if limit == no_limit {
       result == within_cap
+    } else {
+      result == min(within_cap, limit - used)
+        and @used_by(contributor, column, period) == used + result
     }
   }
 

@@ -15,6 +15,7 @@ totals.stet
 totals has: Cap Categories Category CategoryEstimate CategoryName Epsilon Estimate Limit Millionths Periods Plan Refusal Run no_limit
 pub type Cap = ledger.Cap
 pub type Limit = tally.Limit
+pub const no_limit: i128 = tally.no_limit
 pub type Refusal = | negative_period | beyond_horizon | already_closed | still_open | earlier_period_open | backward_range | negative_amount | not_random | damaged | unknown_category | shorter_horizon
 Refusal is Shown
 pub unique type Run { pub readonly plan: Plan, … }
@@ -27,7 +28,6 @@ pub type Periods = Int where it >= 1
 pub type Millionths = Decimal(6)
 pub type Epsilon = Millionths where it > 0
 pub type CategoryName = Text where not it.is_empty()
-pub const no_limit: i128 = 1 << 63
 pub data Category {
   name: CategoryName,
   limit: i128 where 1 <= it <= no_limit = no_limit,

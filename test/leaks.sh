@@ -62,7 +62,7 @@ breaks_claim 'pub fn Run.is_tidy(self) -> Bool { @ledger.sorted() == @ledger }'
 breaks_claim 'pub fn Run.size(self) -> Int { bytes.encode(@ledger).size }'
 breaks_claim 'pub Run is Shown { fn text(self) -> Text { "{@ledger.total(0, 0, 0)}" } }'
 
-changes_interface 'pub fn Run.is_unused(self) -> Bool { @ledger == Ledger.new(@plan.cap, [none]) }'
+changes_interface 'pub fn Run.is_unused(self) -> Bool { @ledger == Ledger.new(@plan.cap, [1]) }'
 changes_interface 'pub fn Run.size(self) -> Int { @save().size }'
 changes_interface 'pub fn Run.room(edit self, name: Str) -> Int fails Refusal { @add(name, 0) }'
 changes_interface 'pub Run is Shown { fn text(self) -> Text { "{@save().size}" } }'

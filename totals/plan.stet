@@ -10,9 +10,6 @@ pub type Millionths = Decimal(6)
 pub type Epsilon = Millionths where it > 0
 pub type CategoryName = Text where not it.is_empty()
 
-// It's larger than any Int, so no number that a caller reads can be mistaken for it.
-pub const no_limit: i128 = 1 << 63
-
 pub data Category {
   name: CategoryName,
   // The most that one contributor can add to this category in one period. It isn't optional, since
@@ -65,15 +62,13 @@ fn Plan.check_range(self, start: Int, end: Int) fails Refusal {
 
 internal fn Plan.columns(self) -> Int { max(@categories.size, 1) }
 
-// Returns each column's limit, or none if it has no limit.
-internal fn Plan.limits(self) -> List<Limit?> {
+// Returns each column's limit.
+internal fn Plan.limits(self) -> List<ColumnLimit> {
   claim result.size == max(@categories.size, 1)
-  claim every column, limit in result {
-    (limit else no_limit) == (@categories.get(column)?.limit else no_limit)
-  }
+  claim every column, limit in result { limit == (@categories.get(column)?.limit else no_limit) }
 
-  if @categories.is_empty() { return [none] }
-  @categories.map(category => Limit.of(category.limit))
+  if @categories.is_empty() { return [no_limit] }
+  @categories.map(category => category.limit)
 }
 
 // Returns the horizon that the run began with, before any extension.
