@@ -13,10 +13,12 @@
 //     level 1   [0   1] [2   3] [4   5] [6   7]
 //     level 0   [0] [1] [2] [3] [4] [5] [6] [7]
 
+import ./bounds { max_cover_blocks, max_levels }
+
 must not panic
 
-pub type Level = Int where 0 <= it <= 62
-pub type Levels = Int where 1 <= it <= 63
+pub type Level = Int where 0 <= it < max_levels
+pub type Levels = Int where 1 <= it <= max_levels
 
 // The 2^level periods just before `end`.
 pub data Block { end: Int, level: Level } where end >= 1
@@ -80,9 +82,7 @@ pub fn last_block(start: Int, end: Int, first_levels: Levels) -> Block {
 pub fn cover(start: Int, end: Int, first_levels: Levels) -> List<Block> {
   require 0 <= start <= end
   claim result == covering(start, end, first_levels)
-
-  // That's two for each level that an Int has room for.
-  claim result.size <= 126 by {
+  claim result.size <= max_cover_blocks by {
     if start < end { few_blocks(start, end, first_levels) }
   }
 
@@ -118,7 +118,7 @@ proof fn few_blocks(start: Int, end: Int, first_levels: Levels) {
   decreases end - start
   claim covering(start, end, first_levels).size
     <= if 1 << top_level_at(end) <= end - start {
-      126 - top_level_at(end)
+      max_cover_blocks - top_level_at(end)
     } else {
       (end - start).bit_width()
     }

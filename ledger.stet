@@ -4,6 +4,7 @@
 // The totals are kept in columns, which share the cap and close together.
 
 import bytes { Bytes }
+import ./bounds { max_total }
 import ./order { is_sorted_by_key, sorted_by_key }
 import ./tally { ColumnLimit, Tally, Total, adds_up, no_limit }
 
@@ -110,7 +111,7 @@ pub fn Ledger.add(edit self, contributor: Str, column: Int, period: Int, amount:
 
   claim @cap == old @cap and @limits() == (old self).limits() and @closed() == (old self).closed()
 
-  proof sum_bounds(@spent.values(), each => each, 0, 1 << 63)
+  proof sum_bounds(@spent.values(), each => each, 0, Int.max_value())
   prove @tallies[column].overall <= @spent.values().sum()
 
   // A contributor who is already known is looked up just once, which is a quarter faster.
@@ -142,9 +143,8 @@ pub fn Ledger.sorted(self) -> Ledger {
   Ledger { cap: @cap, spent, tallies: @tallies.map(counts => counts.sorted()) }
 }
 
-// A Map has 2^56 contributors at most, and each has spent less than 2^63.
 fn total_of(spent: [Int]) -> i128 {
-  claim result == spent.sum() and result <= 1 << 119
+  claim result == spent.sum() and result <= max_total
 
   var total: i128 = 0
   for amount in spent { total += amount }
@@ -181,7 +181,7 @@ pub proof fn columns_fit(ledger: Ledger, columns: [Int], count: Int) {
   decreases count
   claim ledger.overall_of(columns)
     <= ledger.tallies[..count].sum(counts => counts.overall)
-    <= 1 << 119
+    <= max_total
 
   if columns.last() is some(last) { columns_fit(ledger, columns[..columns.size - 1], last) }
 }

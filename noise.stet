@@ -8,17 +8,12 @@
 // `draw` and `try_draw` are the paper's Algorithm 2, and `exp_chance` is its Algorithm 1. Their
 // comments give each step in the paper's letters, where the scale is t / s.
 
+import ./bounds { max_noise, max_rounds, max_term, wide_span }
+
 must not panic
 
-// Each loop below gives up after this many rounds, so that a stuck source of bits can't hang its
-// caller. With fair bits, the chance of that is under 2^-500 for each draw.
-const max_rounds = 1000
-
-// There's room here for any cap, times any count of levels, times a million.
-pub type Term = i128 where 1 <= it <= 1 << 90
-
-// A draw is under `max_rounds` times the largest scale.
-pub type Noise = i128 where -(1 << 100) <= it <= 1 << 100
+pub type Term = i128 where 1 <= it <= max_term
+pub type Noise = i128 where -max_noise <= it <= max_noise
 
 pub data Scale { numerator: Term, denominator: Term }
 
@@ -58,7 +53,7 @@ pub fn Sampler.draw(edit self, scale: Scale, random_bits: fn() -> u64) -> Noise 
   }
 
   claim if fails {
-    Sampler.try_draw failed _ or Sampler.try_draw.calls.size == 1000
+    Sampler.try_draw failed _ or Sampler.try_draw.calls.size == max_rounds
   }
 
   for _ in 0..max_rounds {
@@ -137,7 +132,7 @@ fn Sampler.count_successes(edit self, random_bits: fn() -> u64) -> Int fails Not
   }
 
   claim if fails {
-    Sampler.exp_chance failed _ or Sampler.exp_chance.calls.size == 1000
+    Sampler.exp_chance failed _ or Sampler.exp_chance.calls.size == max_rounds
   }
 
   for count in 0..max_rounds {
@@ -164,7 +159,9 @@ fn Sampler.exp_chance(edit self, part: i128, whole: Term, random_bits: fn() -> u
       and result == (Sampler.below.calls.size % 2 == 1)
   }
 
-  claim if fails { Sampler.below failed _ or Sampler.below.calls.size == 1000 }
+  claim if fails {
+    Sampler.below failed _ or Sampler.below.calls.size == max_rounds
+  }
 
   for round in 1..=max_rounds {
     is_passed = @below(whole * round, random_bits) < part  // A, with a chance of x / K
@@ -178,7 +175,7 @@ fn Sampler.exp_chance(edit self, part: i128, whole: Term, random_bits: fn() -> u
 
 // Returns a number from 0 to limit - 1, each equally likely.
 fn Sampler.below(edit self, limit: i128, random_bits: fn() -> u64) -> i128 fails NotRandom {
-  require 1 <= limit <= 1 << 100
+  require 1 <= limit <= max_rounds * max_term
   claim if succeeds { 0 <= result < limit }
   claim before Sampler.wide_number {
     every Sampler.wide_number returned earlier { not is_fair(earlier, limit) }
@@ -188,11 +185,10 @@ fn Sampler.below(edit self, limit: i128, random_bits: fn() -> u64) -> i128 fails
     last Sampler.wide_number returned number and is_fair(number, limit) and result == number % limit
   }
 
-  claim if fails { Sampler.wide_number.calls.size == 1000 }
+  claim if fails { Sampler.wide_number.calls.size == max_rounds }
 
   // Past the last multiple of `limit`, the low remainders would get one more chance than the rest.
-  span: i128 = 1 << 126
-  fair_span = span - span % limit
+  fair_span = wide_span - wide_span % limit
   for _ in 0..max_rounds {
     number = @wide_number(random_bits)
     proof fair_numbers_come_first(number, limit)
@@ -202,9 +198,9 @@ fn Sampler.below(edit self, limit: i128, random_bits: fn() -> u64) -> i128 fails
   fail NotRandom {}
 }
 
-// Returns a number of 126 bits.
+// Returns a number below `wide_span`, from 62 bits of one word and all 64 of the next.
 fn Sampler.wide_number(edit self, random_bits: fn() -> u64) -> i128 {
-  claim 0 <= result < 1 << 126
+  claim 0 <= result < wide_span and wide_span == (1 << 62) * (1 << 64)
   claim Sampler.next_word.calls.size == 2
     and Sampler.next_word.calls[0].result is some(first)
     and Sampler.next_word.calls[1].result is some(second)
@@ -245,7 +241,7 @@ spec fn is_signed(value: i128?, size: Int, is_positive: Bool) -> Bool {
 
 // Whether `number` is in a whole stretch of `limit` wide numbers, which has each remainder once.
 spec fn is_fair(number: Int, limit: Int) -> Bool {
-  limit >= 1 and number - number % limit + limit <= 1 << 126
+  limit >= 1 and number - number % limit + limit <= wide_span
 }
 
 pub spec fn words_differed() -> Bool {
@@ -265,5 +261,5 @@ pub spec fn is_widened(before: Sampler, after: Sampler) -> Bool {
 
 proof fn fair_numbers_come_first(number: Int, limit: Int) {
   require number >= 0 and limit >= 1
-  claim is_fair(number, limit) == (number < (1 << 126) - (1 << 126) % limit)
+  claim is_fair(number, limit) == (number < wide_span - wide_span % limit)
 }

@@ -1,6 +1,7 @@
 // Laws about whole runs. Each is a function that makes the real calls, and users can't import them.
 
 import ./blocks
+import ./bounds { max_levels }
 import ./noise
 import ./totals { CategoryEstimate, Estimate, Plan, Refusal, Run, no_limit }
 
@@ -334,7 +335,8 @@ spec fn allowance(plan: Plan, parts: Int) -> Int {
 // Adds up the loss over every block that has been given noise.
 spec fn loss_in_trees(a: Run, b: Run, parts: Int, columns: Int) -> Int {
   if columns <= 0 { return 0 }
-  loss_in_trees(a, b, parts, columns - 1) + loss_in_levels(a, b, parts, columns - 1, 63, a.closed())
+  loss_in_trees(a, b, parts, columns - 1)
+    + loss_in_levels(a, b, parts, columns - 1, max_levels, a.closed())
 }
 
 spec fn loss_in_levels(a: Run, b: Run, parts: Int, column: Int, levels: Int, end: Int) -> Int {
@@ -386,7 +388,7 @@ proof fn trees_move_by_their_shares(a: Run, b: Run, parts: Int, columns: Int) {
 proof fn stages_add_up(a: Run, b: Run, parts: Int, column: Int, end: Int) {
   require differ_by_shares(a, b) and parts >= 1 and 0 <= end <= a.closed()
   decreases end
-  claim loss_in_levels(a, b, parts, column, 63, end)
+  claim loss_in_levels(a, b, parts, column, max_levels, end)
     <= allowance(a.plan, parts) * difference(a, b, column, 0, end)
 
   if end > 0 {
@@ -394,7 +396,7 @@ proof fn stages_add_up(a: Run, b: Run, parts: Int, column: Int, end: Int) {
     start = if levels == a.plan.first_levels() { 0 } else { 1 << (levels - 1) }
     prove start < end and a.plan.levels_at(start) == levels
     stages_add_up(a, b, parts, column, start)
-    levels_move_by_the_share(a, b, parts, column, 63, start, end)
+    levels_move_by_the_share(a, b, parts, column, max_levels, start, end)
     weight_fits(a.plan, parts, start)
     ranges_join(a, column, 0, start, end)
     ranges_join(b, column, 0, start, end)
@@ -416,7 +418,7 @@ proof fn levels_move_by_the_share(
   start: Int,
   end: Int,
 ) {
-  require differ_by_shares(a, b) and parts >= 1 and 0 <= levels <= 63
+  require differ_by_shares(a, b) and parts >= 1 and 0 <= levels <= max_levels
   require is_stage(a.plan, start, end)
   claim loss_in_levels(a, b, parts, column, levels, end)
       - loss_in_levels(a, b, parts, column, levels, start)
@@ -448,7 +450,7 @@ proof fn level_moves_once(
 ) {
   require differ_by_shares(a, b)
     and parts >= 1
-    and 0 <= level <= 62
+    and 0 <= level < max_levels
     and is_stage(a.plan, start, end)
   decreases end
   claim loss_in_level(a, b, parts, column, level, end)

@@ -1,6 +1,7 @@
 // The true totals of one column, and who has used its limit. Nothing here is safe to publish.
 
 import bytes { Bytes }
+import ./bounds { max_total }
 import ./order { is_sorted_by_key, sorted_by_key }
 
 must not panic
@@ -14,8 +15,7 @@ pub const no_limit: i128 = 1 << 63
 // A Limit, or `no_limit`.
 pub type ColumnLimit = i128 where 1 <= it <= no_limit
 
-// There's room here for the largest cap from every contributor that fits in memory.
-pub type Total = i128 where 0 <= it <= 1 << 119
+pub type Total = i128 where 0 <= it <= max_total
 
 // A save is refused unless each of its tallies meets these claims.
 pub type Tally {
@@ -102,7 +102,7 @@ pub fn Tally.total(self, start: Int, end: Int) -> Total {
 pub fn Tally.add(edit self, contributor: Str, period: Int, amount: Int) -> Int {
   spec used = (old self).used_by(contributor, period)
 
-  require period >= @closed() and amount >= 0 and @overall + amount <= 1 << 119
+  require period >= @closed() and amount >= 0 and @overall + amount <= max_total
   claim if @column_limit() == no_limit {
     result == amount
   } else {

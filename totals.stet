@@ -14,6 +14,7 @@ part totals/plan, totals/names, totals/closing, totals/answers, totals/errors, t
 import bytes { Bytes }
 import crc
 import ./blocks { Block, Levels }
+import ./bounds { columns_sure_to_fit, max_cover_blocks, max_levels, max_noise }
 import ./ledger { Ledger }
 import ./noise { Sampler }
 import ./tally { ColumnLimit, Tally }

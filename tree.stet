@@ -3,6 +3,7 @@
 
 import bytes { Bytes }
 import ./blocks { Block, Levels }
+import ./bounds { max_cover_blocks, max_noise, max_noisy_total }
 import ./tally { Total }
 
 must not panic
@@ -23,7 +24,7 @@ pub fn Tree.new() -> Tree {
 }
 
 pub fn Tree.push(edit self, take row: Row) {
-  require is_in_range(row)
+  proved require is_in_range(row)
   claim @rows == old @rows + [old row]
 
   @rows.push(row)
@@ -31,7 +32,7 @@ pub fn Tree.push(edit self, take row: Row) {
 
 // Returns the noisy total of the blocks that cover a range.
 pub fn Tree.total(self, cover: [Block]) -> i128 {
-  require cover.size <= 126
+  require cover.size <= max_cover_blocks
   proved require every block in cover {
     block.end <= @rows.size and block.level < @rows[block.end - 1].size
   }
@@ -40,7 +41,7 @@ pub fn Tree.total(self, cover: [Block]) -> i128 {
 
   var total: i128 = 0
   for count, block in cover {
-    invariant -count * (1 << 120) <= total <= count * (1 << 120)
+    invariant -count * max_noisy_total <= total <= count * max_noisy_total
 
     total += @rows[block.end - 1][block.level]
   }
@@ -55,11 +56,12 @@ pub fn Tree.has_shape(self, first_levels: Levels) -> Bool {
 
 // Whether each total could be noise added to an exact total of `most` or less.
 pub fn Tree.is_within_noise_of(self, most: Total) -> Bool {
-  @rows.all(row => row.all(total => -(1 << 100) <= total <= most + (1 << 100)))
+  @rows.all(row => row.all(total => -max_noise <= total <= most + max_noise))
 }
 
-// Any exact total plus any noise is in this range, and the sum of 126 such blocks fits in an i128.
-fn is_in_range(row: [i128]) -> Bool { row.all(total => -(1 << 120) <= total <= 1 << 120) }
+fn is_in_range(row: [i128]) -> Bool {
+  row.all(total => -max_noisy_total <= total <= max_noisy_total)
+}
 
 pub spec fn Tree.value_of(self, block: Block) -> Int {
   @rows.get(block.end - 1)?.get(block.level) else 0
@@ -68,8 +70,8 @@ pub spec fn Tree.value_of(self, block: Block) -> Int {
 pub spec fn Tree.sum_of(self, chosen: [Block]) -> Int { chosen.sum(block => @value_of(block)) }
 
 pub proof fn sum_is_bounded(tree: Tree, cover: [Block], most: Total) {
-  require tree.is_within_noise_of(most) and cover.size <= 126
-  claim -126 * (1 << 100) <= tree.sum_of(cover) <= 126 * (most + (1 << 100))
+  require tree.is_within_noise_of(most) and cover.size <= max_cover_blocks
+  claim -max_cover_blocks * max_noise <= tree.sum_of(cover) <= max_cover_blocks * (most + max_noise)
 
-  sum_bounds(cover, block => tree.value_of(block), -(1 << 100), most + (1 << 100))
+  sum_bounds(cover, block => tree.value_of(block), -max_noise, most + max_noise)
 }

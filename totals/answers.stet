@@ -12,10 +12,6 @@ pub data Estimate {
 // One line of a breakdown.
 pub data CategoryEstimate { name: Text, total: i128, standard_error: F64 }
 
-// The totals of this many columns always add up within an i128. It's no limit on a plan. More can
-// only overflow if the bits or the save were rigged, and then the question is refused as damaged.
-const columns_sure_to_fit = 1 << 19
-
 // Returns the noisy total, over all categories, of the periods from `start` up to but not including
 // `end`, which all have to be closed.
 pub fn Run.estimate(self, start: Int, end: Int) -> Estimate fails Refusal {
@@ -102,7 +98,8 @@ fn Run.estimate_columns(self, columns: [Int], start: Int, end: Int) -> Estimate 
       fits(columns[..count].sum(done => @noisy_over(done, start, end)))
     }
 
-    invariant max(total, -total) <= 126 * (@ledger.overall_of(columns[..at]) + at * (1 << 100))
+    invariant max(total, -total)
+      <= max_cover_blocks * (@ledger.overall_of(columns[..at]) + at * max_noise)
 
     proof tree.sum_is_bounded(@trees[column], cover, @ledger.overall(column))
     proof ledger.columns_fit(@ledger, columns[..at + 1], @plan.columns())

@@ -199,13 +199,13 @@ fn push_row(edit noisy: Tree, exact: Ledger, column: Int, take row: Row) {
 }
 
 spec fn is_noise(row: [i128], size: Int) -> Bool {
-  row.size == size and every drawn in row { -(1 << 100) <= drawn <= 1 << 100 }
+  row.size == size and every drawn in row { -max_noise <= drawn <= max_noise }
 }
 
 // Whether this is the noise in a column's blocks that end at `end`.
 spec fn Run.has_noise(self, column: Int, end: Int, row: [i128]) -> Bool {
   1 <= end <= Int.max_value()
-    and row.size <= 63
+    and row.size <= max_levels
     and every level, drawn in row { @noise_in(column, Block { end, level }) == drawn }
 }
 

@@ -24,7 +24,7 @@ pub fn Plan.standard_error_of(self, chosen: [Text], start: Int, end: Int) -> F64
 
 // Returns the standard error of the sum of these blocks in each of `columns` columns.
 fn Plan.error_of_blocks(self, columns: Size, cover: [Block]) -> F64 {
-  require cover.size <= 126
+  require cover.size <= max_cover_blocks
   proved require every block in cover { block.end <= cover[0].end }
   claim @is_error_of_blocks(result, columns, cover)
 
