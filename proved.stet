@@ -39,14 +39,13 @@ pub fn limit_holds(plan: Plan, person: Text, calls: [Call], period: Int) -> Proo
   claim if succeeds { result } else { fails :not_random }
 
   (full, without) = run_both(plan, person, calls)
-  proof_only(
-    every column,
-    category in plan.categories {
-      if category.limit != no_limit {
-        full.counted_in(column, period) - without.counted_in(column, period) <= category.limit
-      }
-    },
-  )
+  spec is_within_limits = every column, category in plan.categories {
+    if category.limit != no_limit {
+      full.counted_in(column, period) - without.counted_in(column, period) <= category.limit
+    }
+  }
+
+  proof_only(is_within_limits)
 }
 
 // With and without one person, divide the difference in each block of each category by the scale of

@@ -18,7 +18,7 @@ fn run_both(plan: Plan, person: Text, calls: [Call]) -> (Run, Run) fails Refusal
   }
 
   var full = Run.new(plan), without = Run.new(plan)
-  proof totals_follow_periods(full, without, 0, 0)
+  proof same_counts_same_totals(full, without)
   proof no_shares(full, without, plan.columns())
   for call in calls {
     invariant full.plan.extends(plan) and are_neighbors(full, without, person)
@@ -59,9 +59,7 @@ fn close_both(edit full: Run, edit without: Run, person: Text, period: Int) fail
 
   full.close(period, random_bits) catch _ { return }
   without.close(period, random_bits)
-  proof totals_follow_periods(full, old full, 0, period)
-  proof totals_follow_periods(without, old without, 0, period)
-  proof shares_follow_columns(full, without, old full, old without, 0, full.plan.columns())
+  proof shares_stay(full, without, old full, old without)
 }
 
 fn extend_both(edit full: Run, edit without: Run, person: Text, periods: Int) fails Refusal {
@@ -70,9 +68,7 @@ fn extend_both(edit full: Run, edit without: Run, person: Text, periods: Int) fa
 
   full.extend(periods) catch _ { return }
   without.extend(periods)
-  proof totals_follow_periods(full, old full, 0, 0)
-  proof totals_follow_periods(without, old without, 0, 0)
-  proof shares_follow_columns(full, without, old full, old without, 0, full.plan.columns())
+  proof shares_stay(full, without, old full, old without)
 }
 
 fn restart_both(edit full: Run, edit without: Run, person: Text) fails Refusal {
@@ -81,9 +77,7 @@ fn restart_both(edit full: Run, edit without: Run, person: Text) fails Refusal {
 
   save_and_restore(edit full)
   save_and_restore(edit without)
-  proof totals_follow_periods(full, old full, 0, 0)
-  proof totals_follow_periods(without, old without, 0, 0)
-  proof shares_follow_columns(full, without, old full, old without, 0, full.plan.columns())
+  proof shares_stay(full, without, old full, old without)
 }
 
 // Whether `a` is `b` with one person's contributions too.
@@ -141,6 +135,41 @@ spec fn differ_within(a: Run, b: Run, column: Int, most: Int) -> Bool {
   every start: Int {
     every end: Int { 0 <= difference(a, b, column, start, end) <= most }
   }
+}
+
+spec fn have_same_counts(a: Run, b: Run) -> Bool {
+  every column: Int {
+    every period: Int { a.counted_in(column, period) == b.counted_in(column, period) }
+  }
+}
+
+// A call that counts nothing in either run leaves every share as it was.
+proof fn shares_stay(a: Run, b: Run, old_a: Run, old_b: Run) {
+  require have_same_counts(a, old_a) and have_same_counts(b, old_b)
+  require a.plan.columns() == old_a.plan.columns() and differ_by_shares(old_a, old_b)
+  claim differ_by_shares(a, b) and all_shares(a, b) == all_shares(old_a, old_b)
+
+  same_counts_same_totals(a, old_a)
+  same_counts_same_totals(b, old_b)
+  same_shares_same_sum(a, b, old_a, old_b, a.plan.columns())
+}
+
+proof fn same_counts_same_totals(a: Run, b: Run) {
+  require have_same_counts(a, b)
+  claim every column: Int {
+    every start: Int {
+      every end: Int { difference(a, b, column, start, end) == 0 }
+    }
+  } by {
+    // No period differs, so any one will do as the one that may.
+    range_follows_period(a, b, column, start, start, end)
+  }
+}
+
+proof fn same_shares_same_sum(a: Run, b: Run, old_a: Run, old_b: Run, columns: Int) {
+  require every column in 0..columns { share(a, b, column) == share(old_a, old_b, column) }
+  claim difference_in_columns(a, b, columns, 0, longest_horizon)
+    == difference_in_columns(old_a, old_b, columns, 0, longest_horizon)
 }
 
 proof fn ranges_move_by_their_shares(a: Run, b: Run, columns: Int, start: Int, end: Int) {
