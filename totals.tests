@@ -1,20 +1,14 @@
 import codec
 import random
-
-const week = Plan { periods: 7, cap: 5, epsilon: 1 }
-const year = Plan { periods: 365, cap: 5, epsilon: 1 }
-
-fn Run.close_until(edit self, end: Int, edit rng: random.Rng) {
-  for period in @closed()..end { @close(period, () => rng.next()) }
-}
+import ./tests/helpers { close_until, pilot, refusal_of, week, with_categories, year }
 
 test "with next to no noise, an answer is the capped total" {
-  var run = Run.new(Plan { ..week, epsilon: 1_000_000 }), rng = random.new(1)
+  var run = Run.new(Plan { ..week, epsilon: 1_000_000 })
   expect run.add("ann", 0, 3) == 3
   expect run.add("bo", 0) == 1
   expect run.add("ann", 2, 3) == 2
   expect run.add("cy", 6, 100) == 5
-  run.close_until(7, edit rng)
+  close_until(edit run, 7)
   expect run.estimate(0, 1).total == 4
   expect run.estimate(1, 6).total == 2
   expect run.estimate(0, 7).total == 11
@@ -22,26 +16,26 @@ test "with next to no noise, an answer is the capped total" {
 }
 
 test "a very large epsilon gives exact totals, and states no error" {
-  var run = Run.new(Plan { periods: 4, cap: 2, epsilon: 1_000_000 }), rng = random.new(1)
+  var run = Run.new(Plan { periods: 4, cap: 2, epsilon: 1_000_000 })
   expect run.add("ann", 0, 3) == 2
   expect run.add("bo", 1) == 1
-  run.close_until(2, edit rng)
+  close_until(edit run, 2)
   expect run.estimate(0, 2) == Estimate { total: 3, standard_error: 0.0 }
 }
 
 test "a period that's open isn't revealed" {
-  var run = Run.new(week), rng = random.new(1)
+  var run = Run.new(week)
   amount = each(0, 1)
   for period in 0..7 { _ = run.add("person {period}", period, amount) }
   expect run.estimate(0, 1) fails :still_open
-  run.close_until(3, edit rng)
+  close_until(edit run, 3)
   expect run.estimate(0, 3) succeeds
   expect run.estimate(each(0, 3), 4) fails :still_open
 }
 
 test "periods outside the run are refused" {
   var run = Run.new(week), rng = random.new(1)
-  run.close_until(each(0, 7), edit rng)
+  close_until(edit run, each(0, 7))
   (period, refusal) = each(
     (7, Refusal.beyond_horizon),
     (Int.max_value(), Refusal.beyond_horizon),
@@ -51,11 +45,6 @@ test "periods outside the run are refused" {
 
   expect refusal_of(() => { _ = run.add("ann", period) }) == refusal
   expect refusal_of(() => run.close(period, () => rng.next())) == refusal
-}
-
-fn refusal_of(call: fn() fails Refusal) -> Refusal? {
-  call() catch refusal { return refusal }
-  none
 }
 
 test "each refusal says what was wrong" {
@@ -75,8 +64,8 @@ test "each refusal says what was wrong" {
 }
 
 test "a range has to run forward, inside the run" {
-  var run = Run.new(week), rng = random.new(1)
-  run.close_until(7, edit rng)
+  var run = Run.new(week)
+  close_until(edit run, 7)
   expect run.estimate(0, each(8, Int.max_value())) fails :beyond_horizon
   expect run.estimate(each(-1, Int.min_value()), 2) fails :negative_period
   expect run.estimate(3, 2) fails :backward_range
@@ -91,8 +80,8 @@ test "periods close once, in order" {
 }
 
 test "a refused contribution spends none of the cap" {
-  var run = Run.new(week), rng = random.new(1)
-  run.close_until(1, edit rng)
+  var run = Run.new(week)
+  close_until(edit run, 1)
   expect run.add("ann", 0, 5) fails :already_closed
   expect run.add("ann", 7, 5) fails :beyond_horizon
   expect run.add("ann", 1, -5) fails :negative_amount
@@ -109,7 +98,7 @@ test "a period stays open if its bits are stuck" {
 test "a close whose bits repeat one word is refused, and changes nothing" {
   var run = Run.new(year), rng = random.new(1)
   for person in 0..7 { _ = run.add("person {person}", 0) }
-  run.close_until(1, edit rng)
+  close_until(edit run, 1)
   saved = run.save()
   expect run.close(1, () => 12345) fails :not_random
   expect run.closed() == 1 and run.save() == saved
@@ -125,18 +114,18 @@ test "one word is refused even if the close completes only one block" {
 type EarlyPeriod = Int where 0 <= it <= 32
 
 test "no word closes a period by itself, in any plan" (plan: Plan, early: EarlyPeriod, word: u64) {
-  var run = Run.new(plan), rng = random.new(1)
+  var run = Run.new(plan)
   period = min(early, plan.periods - 1)
   _ = run.add("ann", period, 1, plan.categories.first()?.name)
-  run.close_until(period, edit rng)
+  close_until(edit run, period)
   saved = run.save()
   expect run.close(period, () => word) fails :not_random
   expect run.save() == saved
 }
 
 test "the other refusals come before the one for a repeated word" {
-  var run = Run.new(year), rng = random.new(1)
-  run.close_until(1, edit rng)
+  var run = Run.new(year)
+  close_until(edit run, 1)
   expect run.close(0, () => 12345) fails :already_closed
   expect run.close(2, () => 12345) fails :earlier_period_open
   expect run.close(365, () => 12345) fails :beyond_horizon
@@ -164,9 +153,9 @@ test "a close is refused just if all its words are equal, whatever was contribut
   (word, amount) = (each<u64>(1, 7, 12345), each(0, 5))
   for repeats in 0..80 {
     var bits = StickyBits { word, repeats }, same_bits = StickyBits { word, repeats }
-    var run = Run.new(year), rng = random.new(2), sampler = Sampler.new()
+    var run = Run.new(year), sampler = Sampler.new()
     _ = run.add("ann", 3, amount)
-    run.close_until(3, edit rng)
+    close_until(edit run, 3)
     refusal = refusal_of(() => run.close(3, () => bits.next()))
 
     var totals = List<i128>()
@@ -196,9 +185,9 @@ test "the most extreme plans work" {
     epsilon: each(Epsilon.units(1), Epsilon.units(Int.max_value())),
   }
 
-  var run = Run.new(plan), rng = random.new(1)
+  var run = Run.new(plan)
   expect run.add("ann", plan.periods - 1, Int.max_value()) == plan.cap
-  run.close_until(min(plan.periods, 20), edit rng)
+  close_until(edit run, min(plan.periods, 20))
   expect run.estimate(0, run.closed()).standard_error.is_finite()
 }
 
@@ -287,10 +276,10 @@ test "and in the ranges of the longest run" (a: Int, b: Int) {
 }
 
 fn run_in_progress() -> Run {
-  var run = Run.new(week), rng = random.new(1)
+  var run = Run.new(week)
   _ = run.add("ann", 0, 3)
   _ = run.add("bo", 5, 2)
-  run.close_until(3, edit rng)
+  close_until(edit run, 3, seed: 1)
   run
 }
 
@@ -312,14 +301,14 @@ fn first_version_save() -> List<u8> {
 }
 
 test "a save from the first version still has its answers, caps and open periods" {
-  var run = Run.restore(first_version_save()), rng = random.new(1)
+  var run = Run.restore(first_version_save())
   expect run.plan == week and run.closed() == 3
   ranges = [(0, 1), (1, 2), (2, 3), (0, 2), (1, 3)]
   expect ranges.map(((start, end)) => run.estimate(start, end).total) == [-17, -3, 0, 6, -3]
   expect run.estimate(0, 3).standard_error.to_fixed(6) == "29.994445"
   expect run.add("ann", 3, 9) == 2
   expect run.add("bo", 3, 9) == 3
-  run.close_until(7, edit rng)
+  close_until(edit run, 7)
   expect [1, 3, 4, 5, 6].map(end => run.ledger.total(0, 0, end)) == [3, 3, 8, 8, 10]
 }
 
@@ -439,13 +428,9 @@ test "a save with exact totals that no contributions could give is refused" {
   expect Run.restore(LooseRun { ledger }.save()) fails :damaged
 }
 
-fn with_categories(plan: Plan, count: Size) -> Plan {
-  Plan { ..plan, categories: List.filled_by(count, index => Category { name: "feature {index}" }) }
-}
-
 test "a save whose noisy totals would overflow when its categories are added up is refused" {
-  var run = Run.new(with_categories(week, 200)), rng = random.new(1), tree = Tree.new()
-  run.close_until(1, edit rng)
+  var run = Run.new(with_categories(week, 200)), tree = Tree.new()
+  close_until(edit run, 1)
   tree.push([each(1, -1) * (i128(1) << 120)])
   trees = List.filled(200, tree)
   var saved = bytes.encode(SavedRun { plan: run.plan, ledger: run.ledger, trees })
@@ -480,8 +465,8 @@ test "a save can't bring in a bad name, or totals that nobody spent" {
 }
 
 test "a range with several faults is refused for the first, by the run and by its plan" {
-  var run = Run.new(week), rng = random.new(1)
-  run.close_until(3, edit rng)
+  var run = Run.new(week)
+  close_until(edit run, 3)
   (start, end, refusal) = each(
     (9, 8, Refusal.backward_range),
     (-1, -2, Refusal.backward_range),
@@ -494,16 +479,16 @@ test "a range with several faults is refused for the first, by the run and by it
 }
 
 test "an empty range gives 0 with no error, but a run refuses one past its closed periods" {
-  var run = Run.new(week), rng = random.new(1)
-  run.close_until(3, edit rng)
+  var run = Run.new(week)
+  close_until(edit run, 3)
   expect run.estimate(5, 5) fails :still_open
   expect run.estimate(3, 3) == Estimate { total: 0, standard_error: 0.0 }
   expect week.standard_error(5, 5) == 0.0 and week.standard_error(3, 3) == 0.0
 }
 
 test "a contribution's period is judged before its amount" {
-  var run = Run.new(Plan { periods: 4, cap: 5, epsilon: 1 }), rng = random.new(1)
-  run.close_until(1, edit rng)
+  var run = Run.new(Plan { periods: 4, cap: 5, epsilon: 1 })
+  close_until(edit run, 1)
   expect run.add("ann", -1, -1) fails :negative_period
   expect run.add("ann", 0, -1) fails :already_closed
   expect run.add("ann", 1, -1) fails :negative_amount
@@ -511,12 +496,12 @@ test "a contribution's period is judged before its amount" {
 }
 
 test "keys are compared byte for byte, before and after a restart" {
-  var run = Run.new(Plan { periods: 3, cap: 2, epsilon: 1_000_000 }), rng = random.new(1)
+  var run = Run.new(Plan { periods: 3, cap: 2, epsilon: 1_000_000 })
   keys = ["ann", "Ann", "ann ", ""]
   for key in keys { expect run.add(key, 0, 9) == 2 }
   run = Run.restore(run.save())
   for key in keys { expect run.add(key, 0, 9) == 0 }
-  run.close_until(1, edit rng)
+  close_until(edit run, 1)
   expect run.estimate(0, 1).total == 8
 }
 
@@ -531,8 +516,8 @@ const c0_to_c19 = Plan {
 
 // A plan searches for up to eight names, and makes an index for more.
 test "a plan and a run find the same categories for eight names and for nine" {
-  var run = Run.new(c0_to_c19), rng = random.new(1)
-  run.close_until(1, edit rng)
+  var run = Run.new(c0_to_c19)
+  close_until(edit run, 1)
   (chosen, error) =
     each((c_names(8), "200.00"), (c_names(9), "212.13"), (c_names(8) + c_names(1), "200.00"))
 
@@ -545,14 +530,12 @@ test "a plan and a run find the same categories for eight names and for nine" {
 }
 
 test "an empty choice of categories is refused if its range is, and otherwise gives 0" {
-  var run = Run.new(c0_to_c19), rng = random.new(1)
-  run.close_until(1, edit rng)
+  var run = Run.new(c0_to_c19)
+  close_until(edit run, 1)
   expect run.estimate_of([], each(0, 2), 2) fails :still_open
   expect run.estimate_of([], 1, 0) fails :backward_range
   expect run.estimate_of([], 0, 1) == Estimate { total: 0, standard_error: 0.0 }
 }
-
-const pilot = Plan { periods: 28, cap: 10, epsilon: 1 }
 
 test "an extended run's whole total has more error than that of a run planned that long" {
   var run = Run.new(pilot)
@@ -562,22 +545,22 @@ test "an extended run's whole total has more error than that of a run planned th
 }
 
 test "a plan that's copied from an extended run keeps that run's noise" {
-  var extended = Run.new(pilot), rng = random.new(1)
+  var extended = Run.new(pilot)
   extended.extend(365)
   var run = Run.new(Plan { ..extended.plan, periods: 7 })
-  run.close_until(1, edit rng)
+  close_until(edit run, 1)
   expect run.estimate(0, 1).standard_error.to_fixed(2) == "70.71"
   expect Plan { ..pilot, periods: 7 }.standard_error(0, 1).to_fixed(2) == "42.42"
 }
 
 test "the same bits give the same noise and save in an extended run with categories" {
   categories: Categories = [Category { name: "view", limit: 1 }, Category { name: "export" }]
-  var run = Run.new(Plan { periods: 3, cap: 5, epsilon: 1, categories }), rng = random.new(1)
+  var run = Run.new(Plan { periods: 3, cap: 5, epsilon: 1, categories })
   expect run.add("ann", 0, 9, "view") == 1
   expect run.add("ann", 2, 9, "export") == 4
   run.extend(9)
   expect run.add("bo", 8, 2, "view") == 1
-  run.close_until(8, edit rng)
+  close_until(edit run, 8, seed: 1)
   expect run.breakdown(0, 8)
       .map(line => "{line.name} {line.total} {line.standard_error.to_fixed(2)}")
     == ["view 30 29.15", "export -18 29.15"]

@@ -4,36 +4,10 @@ import codec
 import crc
 import random
 import totals { Categories, Category, CategoryName, Estimate, Limit, Plan, Run, no_limit }
-
-const exact = Plan {
-  periods: 4,
-  cap: 5,
-  epsilon: 1_000_000,
-  categories: [
-    Category { name: "view", limit: 2 },
-    Category { name: "export" },
-    Category { name: "share", limit: 1 },
-  ],
-}
-
-const noisy = Plan {
-  periods: 28,
-  cap: 10,
-  epsilon: 1,
-  categories: List.filled_by(20, index => Category { name: "feature {index}", limit: 1 }),
-}
-
-fn close_until(edit run: Run, end: Int) {
-  var rng = random.new(end)
-  for period in run.closed()..end { run.close(period, () => rng.next()) }
-}
-
-fn totals_by_name(run: Run, start: Int, end: Int) -> Text {
-  run.breakdown(start, end).map(line => "{line.name} {line.total}").join(", ")
-}
+import ./helpers { close_until, exact_features, features, totals_by_name, twenty_features }
 
 test "the categories share one cap, and an estimate covers them all" {
-  var run = Run.new(exact)
+  var run = Run.new(exact_features)
   expect run.add("ann", 0, 2, "view") == 2
   expect run.add("ann", 1, 9, "export") == 3
   expect run.add("bo", 1, category: "share") == 1
@@ -45,7 +19,7 @@ test "the categories share one cap, and an estimate covers them all" {
 }
 
 test "a contribution counts as far as it fits both the cap and the period's limit" {
-  var run = Run.new(exact)
+  var run = Run.new(exact_features)
   expect run.add("ann", 0, 3, "view") == 2
   expect run.add("ann", 0, 1, "view") == 0
   expect run.add("ann", 0, 1, "share") == 1
@@ -63,12 +37,12 @@ test "a contribution counts as far as it fits both the cap and the period's limi
 }
 
 test "each open period has its own allowance, which a restart keeps" {
-  var run = Run.new(exact)
+  var run = Run.new(exact_features)
   expect run.add("ann", 2, 1, "view") == 1
   expect run.add("ann", 0, 2, "view") == 2
   close_until(edit run, 1)
   run = Run.restore(run.save())
-  expect run.plan == exact and totals_by_name(run, 0, 1) == "view 2, export 0, share 0"
+  expect run.plan == exact_features and totals_by_name(run, 0, 1) == "view 2, export 0, share 0"
   expect run.add("ann", 2, 2, "view") == 1
   expect run.add("ann", 1, 9, "export") == 1
   expect run.add("bo", 2, 2, "view") == 2
@@ -76,7 +50,7 @@ test "each open period has its own allowance, which a restart keeps" {
 
 test "a limit may exceed the cap" {
   limit: Limit = each(9, Int.max_value())
-  var run = Run.new(Plan { ..exact, categories: [Category { name: "a", limit }] })
+  var run = Run.new(Plan { ..exact_features, categories: [Category { name: "a", limit }] })
   expect run.add("ann", 0, limit, "a") == 5
 }
 
@@ -111,7 +85,7 @@ test "a closed period doesn't keep who used its limit" {
 
 test "once a period closes, a save doesn't show who used which category" {
   saves = [("view", "share"), ("share", "view")].map(((anns, bos)) => {
-    var run = Run.new(exact)
+    var run = Run.new(exact_features)
     _ = run.add("ann", 0, 1, anns)
     _ = run.add("bo", 0, 1, bos)
     close_until(edit run, 1)
@@ -122,7 +96,7 @@ test "once a period closes, a save doesn't show who used which category" {
 }
 
 test "a contribution has to name one of the plan's categories, and other refusals come first" {
-  var run = Run.new(exact)
+  var run = Run.new(exact_features)
   saved = run.save()
   expect run.add("ann", 0, each(1, 0), each("View", "")) fails :unknown_category
   expect run.add("ann", 0, 1) fails :unknown_category
@@ -134,21 +108,19 @@ test "a contribution has to name one of the plan's categories, and other refusal
 }
 
 test "a question's range is judged before its names" {
-  var run = Run.new(exact)
+  var run = Run.new(exact_features)
   expect run.estimate_of(["View"], 0, 1) fails :still_open
   expect run.breakdown(0, 1) fails :still_open
-  expect exact.standard_error_of(["View"], 0, 5) fails :beyond_horizon
+  expect exact_features.standard_error_of(["View"], 0, 5) fails :beyond_horizon
   close_until(edit run, 1)
   expect run.estimate_of(["View"], 0, 1) fails :unknown_category
   expect run.estimate_of(["view", "View"], 1, 1) fails :unknown_category
-  expect exact.standard_error_of(["View"], 0, 1) fails :unknown_category
+  expect exact_features.standard_error_of(["View"], 0, 1) fails :unknown_category
   expect totals_by_name(run, 0, 1) == "view 0, export 0, share 0"
 }
 
-fn features(count: Size) -> List<Text> { List.filled_by(count, index => "feature {index}") }
-
 test "the error grows with the square root of the count of categories" {
-  var run = Run.new(noisy)
+  var run = Run.new(twenty_features)
   close_until(edit run, 7)
   (chosen, end, error) = each(
     (features(0), 1, "0.00"),
@@ -159,10 +131,11 @@ test "the error grows with the square root of the count of categories" {
     (features(1), 7, "122.47"),
   )
 
-  expect noisy.standard_error_of(chosen, 0, end).to_fixed(2) == error
-  expect run.estimate_of(chosen, 0, end).standard_error == noisy.standard_error_of(chosen, 0, end)
+  expect twenty_features.standard_error_of(chosen, 0, end).to_fixed(2) == error
+  expect run.estimate_of(chosen, 0, end).standard_error
+    == twenty_features.standard_error_of(chosen, 0, end)
   expect run.estimate(0, 1) == run.estimate_of(features(20), 0, 1)
-  expect noisy.standard_error(0, 1).to_fixed(2) == "316.22"
+  expect twenty_features.standard_error(0, 1).to_fixed(2) == "316.22"
   expect run.breakdown(0, 1).all(line => line.standard_error.to_fixed(2) == "70.71")
 }
 
@@ -170,7 +143,7 @@ test "categories from outside can be checked" {
   expect CategoryName.of("") is none and Limit.of(0) is none
   expect Categories.of([Category { name: "a" }, Category { name: "a" }]) is none
   expect Categories.of([Category { name: "a" }, Category { name: "A" }]) is some(categories)
-    and Run.new(Plan { ..exact, categories }).plan.categories.size == 2
+    and Run.new(Plan { ..exact_features, categories }).plan.categories.size == 2
 }
 
 test "a repeated name is found anywhere in a short list or a long one" {
@@ -183,7 +156,7 @@ test "a repeated name is found anywhere in a short list or a long one" {
 }
 
 test "a close that's refused closes no category" {
-  var run = Run.new(noisy), rng = random.new(1), given = 0
+  var run = Run.new(twenty_features), rng = random.new(1), given = 0
   saved = run.save()
   expect run.close(0, () => 12345) fails :not_random
   expect run.closed() == 0 and run.save() == saved
@@ -199,7 +172,7 @@ test "a close that's refused closes no category" {
 }
 
 test "the words of a close are judged together, and not a category at a time" {
-  var run = Run.new(Plan { ..noisy, categories: exact.categories })
+  var run = Run.new(Plan { ..twenty_features, categories: exact_features.categories })
 
   // Each category's draw reads nine equal words.
   var left = [u64(7), 12345, 7].flat_map(word => List.filled(9, word))
@@ -240,7 +213,7 @@ fn from_hex(hex: Str) -> List<u8> { codec.from_hex(hex) else panic("it's hex") }
 
 test "an earlier save keeps its limits, and its lack of one" {
   var run = Run.restore(from_hex(earlier_limit))
-  expect run.plan.categories == exact.categories[..2]
+  expect run.plan.categories == exact_features.categories[..2]
   expect run.add("ann", 0, 9, "view") == 1
   expect run.add("ann", 0, 9, "export") == 3
   close_until(edit run, 1)
@@ -252,15 +225,17 @@ test "the largest limit is still a limit, in an earlier save as in a new run" {
     Category { name: "view", limit: Int.max_value() },
     Category { name: "export" },
   ]
-  var run = Run.new(Plan { ..exact, categories })
+  var run = Run.new(Plan { ..exact_features, categories })
   _ = run.add("ann", 0, 1, "view")
   expect Run.restore(from_hex(earlier_largest_limit)).save() == run.save()
   expect Run.restore(run.save()).plan.categories[0].limit == Int.max_value()
 }
 
 test "a limit below 1 in a save isn't taken for no limit" {
-  (good, unlimited) =
-    each((from_hex(earlier_limit), "e0"), (Run.new(exact).save(), "62001f0000000000000080"))
+  (good, unlimited) = each(
+    (from_hex(earlier_limit), "e0"),
+    (Run.new(exact_features).save(), "62001f0000000000000080"),
+  )
   from = concat(["export", from_hex(unlimited)])
   to = concat(["export", from_hex(each("00", "20"))])  // These are 0 and -1.
   var saved = good[..good.size - 4].replace(from, to)

@@ -3,17 +3,10 @@
 import codec
 import random
 import totals { Categories, Category, Plan, Run }
-
-const exact = Plan { periods: 4, cap: 5, epsilon: 1_000_000 }
-const pilot = Plan { periods: 28, cap: 10, epsilon: 1 }
-
-fn close_until(edit run: Run, end: Int) {
-  var rng = random.new(end)
-  for period in run.closed()..end { run.close(period, () => rng.next()) }
-}
+import ./helpers { close_until, exact_plain, pilot }
 
 test "the new periods share the cap with the old, and a range may span both" {
-  var run = Run.new(exact)
+  var run = Run.new(exact_plain)
   expect run.add("ann", 0, 3) == 3
   expect run.add("ann", 4, 3) fails :beyond_horizon
   run.extend(6)
@@ -26,7 +19,7 @@ test "the new periods share the cap with the old, and a range may span both" {
 }
 
 test "a run can be extended after its last period has closed" {
-  var run = Run.new(exact)
+  var run = Run.new(exact_plain)
   _ = run.add("ann", 3, 2)
   close_until(edit run, 4)
   expect run.estimate(4, 5) fails :beyond_horizon
@@ -41,7 +34,7 @@ test "a run can be extended after its last period has closed" {
 }
 
 test "the same horizon changes nothing, and a shorter one is refused" {
-  var run = Run.new(exact)
+  var run = Run.new(exact_plain)
   saved = run.save()
   run.extend(4)
   for periods in [3, 0, -1, Int.min_value()] { expect run.extend(periods) fails :shorter_horizon }
@@ -54,7 +47,7 @@ test "the same horizon changes nothing, and a shorter one is refused" {
 
 test "a restart keeps the new horizon, and the limits hold in the new periods" {
   categories: Categories = [Category { name: "view", limit: 2 }, Category { name: "export" }]
-  var run = Run.new(Plan { ..exact, categories })
+  var run = Run.new(Plan { ..exact_plain, categories })
   _ = run.add("ann", 1, 2, "view")
   run.extend(5)
   run = Run.restore(run.save())

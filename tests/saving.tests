@@ -3,14 +3,10 @@
 import codec
 import random
 import totals { Category, Plan, Run }
+import ./helpers { close_until }
 
 const plain = Plan { periods: 3, cap: 5, epsilon: 1 }
 const limited = Plan { ..plain, categories: [Category { name: "view", limit: 1 }] }
-
-fn close_until(edit run: Run, end: Int) {
-  var rng = random.new(end)
-  for period in run.closed()..end { run.close(period, () => rng.next()) }
-}
 
 fn save_after_one_a_period(plan: Plan, people: [Str]) -> List<u8> {
   var run = Run.new(plan)
