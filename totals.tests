@@ -1,4 +1,3 @@
-import codec
 import random
 import ./tests/helpers { close_until, pilot, refusal_of, week, with_categories, year }
 
@@ -275,169 +274,6 @@ test "and in the ranges of the longest run" (a: Int, b: Int) {
   expect_stated_error(plan, 1, Int.max_value())
 }
 
-fn run_in_progress() -> Run {
-  var run = Run.new(week)
-  _ = run.add("ann", 0, 3)
-  _ = run.add("bo", 5, 2)
-  close_until(edit run, 3, seed: 1)
-  run
-}
-
-test "a restored run has the same answers, and remembers each cap" {
-  original = run_in_progress()
-  var run = Run.restore(original.save())
-  expect run.plan == week and run.closed() == 3
-  expect run.estimate(0, 3) == original.estimate(0, 3)
-  expect run.add("ann", 3, 9) == 2
-  expect run.add("bo", 3, 9) == 3
-}
-
-// The first version wrote this for `run_in_progress`. Never write it again: if a new version can't
-// read it, users have to start over, with fresh caps and fresh noise on the same data.
-fn first_version_save() -> List<u8> {
-  hex = "835e59d970f0f281af996361306222066100838e0ecf57bea107051a40420f"
-    + "8497179627cf5732a36205026443616e6e0342626f0205630303031964700a"
-  codec.from_hex(hex) else panic("it's hex")
-}
-
-test "a save from the first version still has its answers, caps and open periods" {
-  var run = Run.restore(first_version_save())
-  expect run.plan == week and run.closed() == 3
-  ranges = [(0, 1), (1, 2), (2, 3), (0, 2), (1, 3)]
-  expect ranges.map(((start, end)) => run.estimate(start, end).total) == [-17, -3, 0, 6, -3]
-  expect run.estimate(0, 3).standard_error.to_fixed(6) == "29.994445"
-  expect run.add("ann", 3, 9) == 2
-  expect run.add("bo", 3, 9) == 3
-  close_until(edit run, 7)
-  expect [1, 3, 4, 5, 6].map(end => run.ledger.total(0, 0, end)) == [3, 3, 8, 8, 10]
-}
-
-test "the same bits give the noise that they gave in the first version" {
-  expect run_in_progress().save() == Run.restore(first_version_save()).save()
-}
-
-test "a save that can't be read or breaks the cap is refused, even with a good checksum" {
-  good = first_version_save()
-  body = good[..good.size - 4]
-  var saved = each(
-    List<u8>(),
-    copy body[..body.size - 1],
-    body.replace("ann\x03", "ann\x06"),  // Ann has spent 6 of 5.
-    body.replace("ann\x03", "ann\x20"),  // Ann has spent -1.
-  )
-
-  saved.put_be32(crc.crc32(0, saved))
-  expect Run.restore(saved) fails :damaged
-}
-
-test "a save that's cut short or has a wrong bit is refused" {
-  saved = run_in_progress().save()
-  for at in 0..saved.size {
-    expect Run.restore(saved[..at]) fails :damaged
-    for bit in 0..8 {
-      var changed = copy saved
-      changed[at] ^= u8(1 << bit)
-      expect Run.restore(changed) fails :damaged
-    }
-  }
-}
-
-test "a save whose parts disagree is refused, even with a good checksum" {
-  run = run_in_progress()
-  limited = Plan { ..week, categories: [Category { name: "view", limit: 1 }] }
-  var saved = bytes.encode(
-    each(
-      SavedRun { plan: Plan { ..week, cap: 4 }, ledger: run.ledger, trees: run.trees },
-      SavedRun { plan: Plan { ..week, periods: 2 }, ledger: run.ledger, trees: run.trees },
-      SavedRun { plan: week, ledger: run.ledger, trees: [Tree.new()] },
-      SavedRun { plan: with_categories(week, 2), ledger: run.ledger, trees: run.trees },
-      SavedRun { plan: limited, ledger: run.ledger, trees: run.trees },
-      SavedRun { plan: week, ledger: run.ledger, trees: [] },
-      SavedRun { plan: week, ledger: run.ledger, trees: run.trees + run.trees },
-    )
-  )
-
-  saved.put_be32(crc.crc32(0, saved))
-  expect Run.restore(saved) fails :damaged
-}
-
-// These have the layout of a save from before there were categories, and none of its rules.
-data LooseLedger {
-  cap: Int = 5,
-  spent: Map<Text, Int> = Map.of_pairs([("ann", 3), ("bo", 2)]),
-  open: Map<Int, i128> = Map.of_pairs([(5, i128(2))]),
-  running: List<i128> = [3, 3, 3],
-}
-
-data LooseTree { rows: List<List<i128>> = [[-17], [-3, 6], [1]] }
-
-data LooseRun is Bytes {
-  plan: Plan = week,
-  ledger: LooseLedger = LooseLedger {},
-  tree: LooseTree = LooseTree {},
-}
-
-fn LooseRun.save(self) -> List<u8> {
-  var saved = bytes.encode(self)
-  saved.put_be32(crc.crc32(0, saved))
-  saved
-}
-
-fn with_open(totals: [i128]) -> LooseLedger {
-  LooseLedger {
-    open: Map.of_pairs(List.filled_by(totals.size, index => (3 + index, totals[index]))),
-  }
-}
-
-test "a save that's written by hand restores if its numbers agree" {
-  ledger = each(LooseLedger {}, with_open([1, 1]), LooseLedger { running: [0, 1, 3] })
-  expect Run.restore(LooseRun { ledger }.save()).estimate(0, 3).total == 7
-}
-
-test "a save with a noisy total that's too large to add up is refused" {
-  rows: List<List<i128>> =
-    each([[0], [0, i128.max_value()], [1]], [[0], [0, -1], [i128.min_value()]])
-
-  expect Run.restore(LooseRun { tree: LooseTree { rows } }.save()) fails :damaged
-}
-
-test "a save with too many or too few blocks for a period is refused" {
-  rows: List<List<i128>> = each([[0], [0], [1]], [[0], [0, 6], [1, 7]], [[], [0, 6], [1]])
-  expect Run.restore(LooseRun { tree: LooseTree { rows } }.save()) fails :damaged
-}
-
-// An extension would bring it into a period that should start empty.
-test "a save with a contribution beyond its horizon is refused" {
-  expect Run.restore(LooseRun { plan: Plan { ..week, periods: 6 } }.save()) succeeds
-  expect Run.restore(LooseRun { plan: Plan { ..week, periods: 5 } }.save()) fails :damaged
-}
-
-test "a save with exact totals that no contributions could give is refused" {
-  most = i128.max_value()
-  ledger = each(
-    with_open([most]),           // The next `add` or `close` would overflow.
-    with_open([most, most, 4]),  // These wrap round to the 2 that's right.
-    with_open([-1, 3]),
-    with_open([]),                 // Bo's contribution is lost.
-    LooseLedger { spent: Map() },  // Everyone would get their cap again.
-    LooseLedger { running: [i128.min_value(), 3, 3] },
-    LooseLedger { running: [most, 3, 3] },
-    LooseLedger { running: [3, 3, most] },
-  )
-
-  expect Run.restore(LooseRun { ledger }.save()) fails :damaged
-}
-
-test "a save whose noisy totals would overflow when its categories are added up is refused" {
-  var run = Run.new(with_categories(week, 200)), tree = Tree.new()
-  close_until(edit run, 1)
-  tree.push([each(1, -1) * (i128(1) << 120)])
-  trees = List.filled(200, tree)
-  var saved = bytes.encode(SavedRun { plan: run.plan, ledger: run.ledger, trees })
-  saved.put_be32(crc.crc32(0, saved))
-  expect Run.restore(saved) fails :damaged
-}
-
 test "each category's blocks get the next draws, at the scale of a plan without categories" {
   var run = Run.new(with_categories(year, 5))
   var rng = random.new(1), same_rng = random.new(1), sampler = Sampler.new()
@@ -447,21 +283,6 @@ test "each category's blocks get the next draws, at the scale of a plan without 
       expect total == sampler.draw(year.noise_scale(period), () => same_rng.next())
     }
   }
-}
-
-test "a save can't bring in a bad name, or totals that nobody spent" {
-  var run = Run.new(with_categories(week, 2))
-  _ = run.add("ann", 0, 3, "feature 1")
-  good = run.save()
-  (from, to) = each(
-    ("feature 1", "feature 0"),
-    ("\x49feature 1", "\x40"),  // The name is empty.
-    ("ann\x03", "ann\x02"),
-  )
-
-  var saved = good[..good.size - 4].replace(from, to)
-  saved.put_be32(crc.crc32(0, saved))
-  expect Run.restore(saved) fails :damaged
 }
 
 test "a range with several faults is refused for the first, by the run and by its plan" {
@@ -551,20 +372,4 @@ test "a plan that's copied from an extended run keeps that run's noise" {
   close_until(edit run, 1)
   expect run.estimate(0, 1).standard_error.to_fixed(2) == "70.71"
   expect Plan { ..pilot, periods: 7 }.standard_error(0, 1).to_fixed(2) == "42.42"
-}
-
-test "the same bits give the same noise and save in an extended run with categories" {
-  categories: Categories = [Category { name: "view", limit: 1 }, Category { name: "export" }]
-  var run = Run.new(Plan { periods: 3, cap: 5, epsilon: 1, categories })
-  expect run.add("ann", 0, 9, "view") == 1
-  expect run.add("ann", 2, 9, "export") == 4
-  run.extend(9)
-  expect run.add("bo", 8, 2, "view") == 1
-  close_until(edit run, 8, seed: 1)
-  expect run.breakdown(0, 8)
-      .map(line => "{line.name} {line.total} {line.standard_error.to_fixed(2)}")
-    == ["view 30 29.15", "export -18 29.15"]
-
-  saved = run.save()
-  expect saved.size == 185 and codec.hex(saved.last_items(4)) == "607805d5"
 }

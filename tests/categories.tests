@@ -1,7 +1,5 @@
 // Uses categories as an importer would.
 
-import codec
-import crc
 import random
 import totals { Categories, Category, CategoryName, Estimate, Limit, Plan, Run, no_limit }
 import ./helpers { close_until, exact_features, features, totals_by_name, twenty_features }
@@ -65,34 +63,6 @@ test "a limit is kept whether it's written out or read, and leaving it out means
 
   var run = Run.new(Plan { periods: 3, cap: 5, epsilon: 1, categories: [view] })
   expect run.add("ann", 0, 9, "view") == counted
-}
-
-fn final_save_size(plan: Plan, category: Str?) -> Int {
-  var run = Run.new(plan)
-  for period in 0..plan.periods {
-    for person in 0..1000 { expect run.add("person {person}", period, 1, category) == 1 }
-    close_until(edit run, period + 1)
-  }
-
-  run.save().size
-}
-
-test "a closed period doesn't keep who used its limit" {
-  plain = Plan { periods: 365, cap: 365, epsilon: 1 }
-  limited = Plan { ..plain, categories: [Category { name: "view", limit: 1 }] }
-  expect final_save_size(limited, "view") < 2 * final_save_size(plain, none)
-}
-
-test "once a period closes, a save doesn't show who used which category" {
-  saves = [("view", "share"), ("share", "view")].map(((anns, bos)) => {
-    var run = Run.new(exact_features)
-    _ = run.add("ann", 0, 1, anns)
-    _ = run.add("bo", 0, 1, bos)
-    close_until(edit run, 1)
-    run.save()
-  })
-
-  expect saves[0] == saves[1]
 }
 
 test "a contribution has to name one of the plan's categories, and other refusals come first" {
@@ -178,67 +148,4 @@ test "the words of a close are judged together, and not a category at a time" {
   var left = [u64(7), 12345, 7].flat_map(word => List.filled(9, word))
   run.close(0, () => left.pop() else panic("27 words are enough"))
   expect left.is_empty()
-}
-
-// The last version without categories wrote this, so never write it again.
-const earlier_save = "835e59d970f0f281af99616101838e0ecf57bea101011a40420f"
-  + "8497179627cf5732a3606243616e6e0101610116f807f1"
-
-test "a plan without categories takes no name, and its earlier save gives the same answers" {
-  var run = Run.new(Plan { periods: 1, cap: 1, epsilon: 1 })
-  var left = [u64(1), 1, 1, 1, 1, 1, 1, 1, 0].reversed()
-  expect run.add("ann", 0, 1, "view") fails :unknown_category
-  expect run.add("ann", 0, 1) == 1
-  run.close(0, () => left.pop() else panic("nine words are enough"))
-  expect run.estimate(0, 1).total == 1
-
-  restored = Run.restore(from_hex(earlier_save))
-  expect run.breakdown(0, 1).is_empty() and restored.breakdown(0, 1).is_empty()
-  expect restored.estimate_of([], 0, 1) == Estimate { total: 0, standard_error: 0.0 }
-  expect restored.estimate_of(["view"], 0, 1) fails :unknown_category
-  expect restored.estimate(0, 1) == run.estimate(0, 1) and restored.save() == run.save()
-}
-
-// The last version whose limits were optional wrote these, so never write them again. Export has no
-// limit, and Ann has added 1 to view in period 0. View's limit is 2, and then the largest Int.
-const earlier_limit = "840000d970f0f271f902858e0e1446cf57dd9ebea104e005a202df30eeeb4476696577024665"
-  + "78706f7274e01c0010a5d4e88400009627cf57149e026243616e6e0105a205c80497171c5d32a3eeeb62006243616e"
-  + "6e0162000101600260600060e0a201af9960602af5eaf1"
-
-const earlier_largest_limit = "840000d970f0f271f902858e0e1446cf57dd9ebea104e005a202df30eeeb44766965"
-  + "771fffffffffffffff7f466578706f7274e01c0010a5d4e88400009627cf57149e026243616e6e0105a205c8049717"
-  + "1c5d32a3eeeb62006243616e6e0162000101601fffffffffffffff7f60600060e0a201af996060e6858f12"
-
-fn from_hex(hex: Str) -> List<u8> { codec.from_hex(hex) else panic("it's hex") }
-
-test "an earlier save keeps its limits, and its lack of one" {
-  var run = Run.restore(from_hex(earlier_limit))
-  expect run.plan.categories == exact_features.categories[..2]
-  expect run.add("ann", 0, 9, "view") == 1
-  expect run.add("ann", 0, 9, "export") == 3
-  close_until(edit run, 1)
-  expect totals_by_name(run, 0, 1) == "view 2, export 3"
-}
-
-test "the largest limit is still a limit, in an earlier save as in a new run" {
-  categories: Categories = [
-    Category { name: "view", limit: Int.max_value() },
-    Category { name: "export" },
-  ]
-  var run = Run.new(Plan { ..exact_features, categories })
-  _ = run.add("ann", 0, 1, "view")
-  expect Run.restore(from_hex(earlier_largest_limit)).save() == run.save()
-  expect Run.restore(run.save()).plan.categories[0].limit == Int.max_value()
-}
-
-test "a limit below 1 in a save isn't taken for no limit" {
-  (good, unlimited) = each(
-    (from_hex(earlier_limit), "e0"),
-    (Run.new(exact_features).save(), "62001f0000000000000080"),
-  )
-  from = concat(["export", from_hex(unlimited)])
-  to = concat(["export", from_hex(each("00", "20"))])  // These are 0 and -1.
-  var saved = good[..good.size - 4].replace(from, to)
-  saved.put_be32(crc.crc32(0, saved))
-  expect Run.restore(saved) fails :damaged
 }

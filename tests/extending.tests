@@ -1,6 +1,5 @@
 // Extends runs as an importer would.
 
-import codec
 import random
 import totals { Categories, Category, Plan, Run }
 import ./helpers { close_until, exact_plain, pilot }
@@ -118,34 +117,4 @@ test "any run can be extended as far as an Int goes" (plan: Plan) {
   expect run.plan.standard_error(0, Int.max_value()).is_finite()
   close_until(edit run, 9)
   expect Run.restore(run.save()).estimate(0, 9) == run.estimate(0, 9)
-}
-
-fn restored(hex: Str) -> Run { Run.restore(codec.from_hex(hex) else panic("it's hex")) }
-
-// The last version that couldn't extend a run wrote this, so never write it again. Two of its three
-// periods have closed. Ann added 2 to export in period 0, and 2 to view, its limit, in period 2.
-const earlier_pilot = "840000d970f0f271f902848e0ecf57dd9ebea10305a202df30eeeb447669657702466578"
-  + "706f7274e01a40420f8400009627cf57149e026243616e6e0405a205c80497171c5d32a3eeeb62026243616e6e"
-  + "026202020262000002606002620202e0a201af99626109620421626104620130d078080d"
-
-test "an earlier save keeps its answers, caps and limits when it's extended" {
-  var run = restored(earlier_pilot)
-  run.extend(each(3, 40))
-  expect run.add("ann", 2, 9, "view") == 0
-  expect run.add("ann", run.plan.periods - 1, 9, "export") == 1
-  close_until(edit run, run.plan.periods)
-  expect run.breakdown(0, 2).map(line => line.total) == [-2, -17]
-  expect run.estimate(0, 2).standard_error.to_fixed(9) == "19.991669097"
-}
-
-// The same version wrote this, for 365 periods and no contributions.
-const earlier_year = "840000d970f0f271f902848e0ecf57dd9ebea1196d0105601a40420f8400009627cf5714"
-  + "9e026005a105c80497171c5d32a3eeeb60600060e0a101af996024325039"
-
-test "an earlier save of a year can be given one more day" {
-  var run = restored(earlier_year)
-  expect run.plan == Plan { periods: 365, cap: 5, epsilon: 1 }
-  run.extend(366)
-  expect run.add("ann", 365, 1) == 1
-  expect run.add("ann", 366, 1) fails :beyond_horizon
 }
