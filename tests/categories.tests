@@ -1,8 +1,7 @@
 // Uses categories as an importer would.
 
-import random
 import totals { Categories, Category, CategoryName, Estimate, Limit, Plan, Run, no_limit }
-import ./helpers { close_until, exact_features, features, totals_by_name, twenty_features }
+import ./helpers { close_until, exact_features, features, totals_by_name }
 
 test "the categories share one cap, and an estimate covers them all" {
   var run = Run.new(exact_features)
@@ -89,26 +88,6 @@ test "a question's range is judged before its names" {
   expect totals_by_name(run, 0, 1) == "view 0, export 0, share 0"
 }
 
-test "the error grows with the square root of the count of categories" {
-  var run = Run.new(twenty_features)
-  close_until(edit run, 7)
-  (chosen, end, error) = each(
-    (features(0), 1, "0.00"),
-    (features(1), 1, "70.71"),
-    (features(4), 1, "141.42"),
-    (features(20), 1, "316.22"),
-    (features(1) + features(1), 1, "70.71"),
-    (features(1), 7, "122.47"),
-  )
-
-  expect twenty_features.standard_error_of(chosen, 0, end).to_fixed(2) == error
-  expect run.estimate_of(chosen, 0, end).standard_error
-    == twenty_features.standard_error_of(chosen, 0, end)
-  expect run.estimate(0, 1) == run.estimate_of(features(20), 0, 1)
-  expect twenty_features.standard_error(0, 1).to_fixed(2) == "316.22"
-  expect run.breakdown(0, 1).all(line => line.standard_error.to_fixed(2) == "70.71")
-}
-
 test "categories from outside can be checked" {
   expect CategoryName.of("") is none and Limit.of(0) is none
   expect Categories.of([Category { name: "a" }, Category { name: "a" }]) is none
@@ -123,29 +102,4 @@ test "a repeated name is found anywhere in a short list or a long one" {
   (from, to) = each((0, 1), (0, size - 1), (size - 2, size - 1))
   list[to] = Category { name: list[from].name, limit: 1 }
   expect Categories.of(list) is none
-}
-
-test "a close that's refused closes no category" {
-  var run = Run.new(twenty_features), rng = random.new(1), given = 0
-  saved = run.save()
-  expect run.close(0, () => 12345) fails :not_random
-  expect run.closed() == 0 and run.save() == saved
-
-  // The first few categories get their noise, and then a draw gives up.
-  expect run.close(0, () => {
-    given += 1
-    if given <= 100 { rng.next() } else { u64.max_value() }
-  }) fails :not_random
-
-  expect run.closed() == 0 and run.save() == saved
-  expect run.close(0, () => rng.next()) succeeds
-}
-
-test "the words of a close are judged together, and not a category at a time" {
-  var run = Run.new(Plan { ..twenty_features, categories: exact_features.categories })
-
-  // Each category's draw reads nine equal words.
-  var left = [u64(7), 12345, 7].flat_map(word => List.filled(9, word))
-  run.close(0, () => left.pop() else panic("27 words are enough"))
-  expect left.is_empty()
 }

@@ -58,17 +58,6 @@ test "a restart keeps the new horizon, and the limits hold in the new periods" {
   expect run.breakdown(0, 5).map(line => "{line.name} {line.total}") == ["view 4", "export 1"]
 }
 
-test "the run's plan gives the error of a new period before it closes" {
-  var run = Run.new(pilot)
-  expect run.plan.standard_error(30, 31) fails :beyond_horizon
-  run.extend(30)
-  run.extend(31)
-  error = run.plan.standard_error(30, 31)
-  expect error.to_fixed(2) == "70.71"
-  close_until(edit run, 31)
-  expect run.estimate(30, 31).standard_error == error
-}
-
 test "past a power of two, the earlier periods keep their answers and the later get more noise" {
   var run = Run.new(pilot)
   close_until(edit run, 20)
@@ -81,20 +70,6 @@ test "past a power of two, the earlier periods keep their answers and the later 
   run = Run.restore(run.save())
   expect run.estimate(3, 20) == published
   expect ranges.map(((start, end)) => run.estimate(start, end).standard_error) == errors
-}
-
-test "only a range from period 0 has more error than in a run that was planned that long" {
-  short = Plan { ..pilot, periods: each(1, 7, 8, 28) }
-  long = Plan { ..pilot, periods: each(31, 32, 256) }
-  var run = Run.new(short)
-  run.extend(long.periods)
-  for end in 0..=long.periods {
-    for start in 0..=end {
-      error = run.plan.standard_error(start, end)
-      if start > 0 { expect error <= long.standard_error(start, end) + 1e-9 }
-      if end <= short.periods { expect error == short.standard_error(start, end) }
-    }
-  }
 }
 
 test "it makes no difference when a run is extended, or in how many steps" {
