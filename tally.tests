@@ -15,7 +15,7 @@ test "a saved tally whose numbers agree is read" {
   expect bytes.try_decode<Tally>(bytes.encode(LooseTally {}))?.used_by("ann", 1) == 2
 }
 
-test "one that breaks its limit, keeps a closed period's users or doesn't add up is refused" {
+test "a saved tally is refused if it breaks its limit, keeps closed users or doesn't add up" {
   loose = each(
     LooseTally { used: used_by_ann(1, 3) },
     LooseTally { used: used_by_ann(1, Int.min_value()) },

@@ -1,50 +1,11 @@
+// Tests of the calls in totals.stet itself. Each part in totals/ has its own beside it.
+
 import random
-import /tests/helpers { close_until, refusal_of, week }
-
-test "with next to no noise, an answer is the capped total" {
-  var run = Run.new(Plan { ..week, epsilon: 1_000_000 })
-  expect run.add("ann", 0, 3) == 3
-  expect run.add("bo", 0) == 1
-  expect run.add("ann", 2, 3) == 2
-  expect run.add("cy", 6, 100) == 5
-  close_until(edit run, 7)
-  expect run.estimate(0, 1).total == 4
-  expect run.estimate(1, 6).total == 2
-  expect run.estimate(0, 7).total == 11
-  expect run.estimate(3, 3).total == 0
+import ./tests/helpers {
+  close_until, exact_features, exact_plain, pilot, refusal_of, totals_by_name, week,
 }
 
-test "a very large epsilon gives exact totals, and states no error" {
-  var run = Run.new(Plan { periods: 4, cap: 2, epsilon: 1_000_000 })
-  expect run.add("ann", 0, 3) == 2
-  expect run.add("bo", 1) == 1
-  close_until(edit run, 2)
-  expect run.estimate(0, 2) == Estimate { total: 3, standard_error: 0.0 }
-}
-
-test "a period that's open isn't revealed" {
-  var run = Run.new(week)
-  amount = each(0, 1)
-  for period in 0..7 { _ = run.add("person {period}", period, amount) }
-  expect run.estimate(0, 1) fails :still_open
-  close_until(edit run, 3)
-  expect run.estimate(0, 3) succeeds
-  expect run.estimate(each(0, 3), 4) fails :still_open
-}
-
-test "periods outside the run are refused" {
-  var run = Run.new(week), rng = random.new(1)
-  close_until(edit run, each(0, 7))
-  (period, refusal) = each(
-    (7, Refusal.beyond_horizon),
-    (Int.max_value(), Refusal.beyond_horizon),
-    (-1, Refusal.negative_period),
-    (Int.min_value(), Refusal.negative_period),
-  )
-
-  expect refusal_of(() => { _ = run.add("ann", period) }) == refusal
-  expect refusal_of(() => run.close(period, () => rng.next())) == refusal
-}
+// Refusals.
 
 test "each refusal says what was wrong" {
   expect Refusal.all.map(refusal => "{refusal.name}: {refusal}") == [
@@ -62,13 +23,21 @@ test "each refusal says what was wrong" {
   ]
 }
 
-test "a range has to run forward, inside the run" {
-  var run = Run.new(week)
-  close_until(edit run, 7)
-  expect run.estimate(0, each(8, Int.max_value())) fails :beyond_horizon
-  expect run.estimate(each(-1, Int.min_value()), 2) fails :negative_period
-  expect run.estimate(3, 2) fails :backward_range
+test "periods outside the run are refused" {
+  var run = Run.new(week), rng = random.new(1)
+  close_until(edit run, each(0, 7))
+  (period, refusal) = each(
+    (7, Refusal.beyond_horizon),
+    (Int.max_value(), Refusal.beyond_horizon),
+    (-1, Refusal.negative_period),
+    (Int.min_value(), Refusal.negative_period),
+  )
+
+  expect refusal_of(() => { _ = run.add("ann", period) }) == refusal
+  expect refusal_of(() => run.close(period, () => rng.next())) == refusal
 }
+
+// Adding.
 
 test "a refused contribution spends none of the cap" {
   var run = Run.new(week)
@@ -77,68 +46,6 @@ test "a refused contribution spends none of the cap" {
   expect run.add("ann", 7, 5) fails :beyond_horizon
   expect run.add("ann", 1, -5) fails :negative_amount
   expect run.add("ann", 1, 9) == 5
-}
-
-test "a plan's numbers from outside can be checked" {
-  expect Periods.of(0) is none and Cap.of(-1) is none and Epsilon.of(0) is none
-  expect Periods.of(1) == 1 and Cap.of(1) == 1
-  expect Millionths.read("0.5") is some(number) and Epsilon.of(number) == 0.5
-}
-
-test "the most extreme plans work" {
-  plan = Plan {
-    periods: each(1, Int.max_value()),
-    cap: each(1, Int.max_value()),
-    epsilon: each(Epsilon.units(1), Epsilon.units(Int.max_value())),
-  }
-
-  var run = Run.new(plan)
-  expect run.add("ann", plan.periods - 1, Int.max_value()) == plan.cap
-  close_until(edit run, min(plan.periods, 20))
-  expect run.estimate(0, run.closed()).standard_error.is_finite()
-}
-
-test "the scale is cap * levels / epsilon, for large plans too" {
-  (plan, scale) = each(
-    (Plan { periods: 1, cap: 1, epsilon: 1 }, 1),
-    (Plan { periods: 365, cap: 5, epsilon: 1 }, 45),
-    (Plan { periods: 365, cap: 1000, epsilon: 0.25 }, 36_000),
-    (Plan { periods: 1023, cap: 6, epsilon: 20 }, 3),
-    (Plan { periods: 1024, cap: 6, epsilon: 0.000_001 }, 66_000_000),
-    (Plan { periods: Int.max_value(), cap: 1 << 62, epsilon: 63 }, 1 << 62),
-  )
-
-  noise.Scale { numerator, denominator } = plan.noise_scale(each(0, plan.periods - 1))
-  expect numerator == denominator * scale
-}
-
-test "past the levels that a plan began with, the scale steps up at each power of two" {
-  plan = Plan { ..week, periods: Int.max_value(), original_periods: 7 }
-  (period, scale) = each((0, 15), (7, 15), (8, 20), (15, 20), (16, 25), (Int.max_value() - 1, 315))
-  noise.Scale { numerator, denominator } = plan.noise_scale(period)
-  expect numerator == denominator * scale
-}
-
-test "a range with several faults is refused for the first, by the run and by its plan" {
-  var run = Run.new(week)
-  close_until(edit run, 3)
-  (start, end, refusal) = each(
-    (9, 8, Refusal.backward_range),
-    (-1, -2, Refusal.backward_range),
-    (-1, 9, Refusal.negative_period),
-    (5, 9, Refusal.beyond_horizon),
-  )
-
-  expect refusal_of(() => { _ = run.estimate(start, end) }) == refusal
-  expect refusal_of(() => { _ = week.standard_error(start, end) }) == refusal
-}
-
-test "an empty range gives 0 with no error, but a run refuses one past its closed periods" {
-  var run = Run.new(week)
-  close_until(edit run, 3)
-  expect run.estimate(5, 5) fails :still_open
-  expect run.estimate(3, 3) == Estimate { total: 0, standard_error: 0.0 }
-  expect week.standard_error(5, 5) == 0.0 and week.standard_error(3, 3) == 0.0
 }
 
 test "a contribution's period is judged before its amount" {
@@ -160,34 +67,130 @@ test "keys are compared byte for byte, before and after a restart" {
   expect run.estimate(0, 1).total == 8
 }
 
-fn c_names(count: Size) -> List<Text> { List.filled_by(count, index => "c{index}") }
-
-const c0_to_c19 = Plan {
-  periods: 28,
-  cap: 10,
-  epsilon: 1,
-  categories: c_names(20).map(name => Category { name }),
+test "a contribution counts as far as it fits both the cap and the period's limit" {
+  var run = Run.new(exact_features)
+  expect run.add("ann", 0, 3, "view") == 2
+  expect run.add("ann", 0, 1, "view") == 0
+  expect run.add("ann", 0, 1, "share") == 1
+  expect run.add("ann", 1, 1, "view") == 1
+  expect run.add("ann", 1, 4, "export") == 1
+  expect run.add("ann", 1, 1, "share") == 0
+  expect run.add("bo", 0, 9, "export") == 5
+  close_until(edit run, 2)
+  expect totals_by_name(run, 0, 2) == "view 3, export 6, share 1"
+  expect run.estimate(0, 2).total == 10
+  expect run.estimate_of(["view", "share"], 0, 2).total == 4
+  expect run.estimate_of(["view", "share", "view"], 0, 2).total == 4
+  expect run.estimate_of([], 0, 2).total == 0
+  expect totals_by_name(run, 1, 2) == "view 1, export 1, share 0"
 }
 
-// A plan searches for up to eight names, and makes an index for more.
-test "a plan and a run find the same categories for eight names and for nine" {
-  var run = Run.new(c0_to_c19)
+test "each open period has its own allowance, which a restart keeps" {
+  var run = Run.new(exact_features)
+  expect run.add("ann", 2, 1, "view") == 1
+  expect run.add("ann", 0, 2, "view") == 2
   close_until(edit run, 1)
-  (chosen, error) =
-    each((c_names(8), "200.00"), (c_names(9), "212.13"), (c_names(8) + c_names(1), "200.00"))
-
-  expect c0_to_c19.standard_error_of(chosen, 0, 1).to_fixed(2) == error
-  expect run.estimate_of(chosen, 0, 1).standard_error.to_fixed(2) == error
-
-  unknown = c_names(8) + ["c20"]
-  expect c0_to_c19.standard_error_of(unknown, 0, 1) fails :unknown_category
-  expect run.estimate_of(unknown, 0, 1) fails :unknown_category
+  run = Run.restore(run.save())
+  expect run.plan == exact_features and totals_by_name(run, 0, 1) == "view 2, export 0, share 0"
+  expect run.add("ann", 2, 2, "view") == 1
+  expect run.add("ann", 1, 9, "export") == 1
+  expect run.add("bo", 2, 2, "view") == 2
 }
 
-test "an empty choice of categories is refused if its range is, and otherwise gives 0" {
-  var run = Run.new(c0_to_c19)
-  close_until(edit run, 1)
-  expect run.estimate_of([], each(0, 2), 2) fails :still_open
-  expect run.estimate_of([], 1, 0) fails :backward_range
-  expect run.estimate_of([], 0, 1) == Estimate { total: 0, standard_error: 0.0 }
+test "a limit may exceed the cap" {
+  limit: Limit = each(9, Int.max_value())
+  var run = Run.new(Plan { ..exact_features, categories: [Category { name: "a", limit }] })
+  expect run.add("ann", 0, limit, "a") == 5
+}
+
+// Extending.
+
+test "the new periods share the cap with the old, and a range may span both" {
+  var run = Run.new(exact_plain)
+  expect run.add("ann", 0, 3) == 3
+  expect run.add("ann", 4, 3) fails :beyond_horizon
+  run.extend(6)
+  expect run.plan.periods == 6
+  expect run.add("ann", 4, 3) == 2
+  expect run.add("bo", 5, 1) == 1
+  expect run.add("bo", 6, 1) fails :beyond_horizon
+  close_until(edit run, 6)
+  expect run.estimate(0, 6).total == 6 and run.estimate(3, 5).total == 2
+}
+
+test "a run can be extended after its last period has closed" {
+  var run = Run.new(exact_plain)
+  _ = run.add("ann", 3, 2)
+  close_until(edit run, 4)
+  expect run.estimate(4, 5) fails :beyond_horizon
+  run.extend(7)
+  expect run.estimate(4, 5) fails :still_open
+  expect run.add("ann", 3) fails :already_closed
+  var rng = random.new(1)
+  expect run.close(5, () => rng.next()) fails :earlier_period_open
+  _ = run.add("bo", 4, 1)
+  close_until(edit run, 5)
+  expect run.estimate(0, 5).total == 3
+}
+
+test "the same horizon changes nothing, and a shorter one is refused" {
+  var run = Run.new(exact_plain)
+  saved = run.save()
+  run.extend(4)
+  for periods in [3, 0, -1, Int.min_value()] { expect run.extend(periods) fails :shorter_horizon }
+  expect run.save() == saved
+  run.extend(6)
+  run.extend(6)
+  expect run.extend(5) fails :shorter_horizon
+  expect run.plan.periods == 6
+}
+
+test "a restart keeps the new horizon, and the limits hold in the new periods" {
+  categories: Categories = [Category { name: "view", limit: 2 }, Category { name: "export" }]
+  var run = Run.new(Plan { ..exact_plain, categories })
+  _ = run.add("ann", 1, 2, "view")
+  run.extend(5)
+  run = Run.restore(run.save())
+  expect run.plan.periods == 5
+  expect run.add("ann", 1, 1, "view") == 0
+  expect run.add("ann", 4, 3, "view") == 2
+  expect run.add("ann", 4, 4, "export") == 1
+  close_until(edit run, 5)
+  expect run.breakdown(0, 5).map(line => "{line.name} {line.total}") == ["view 4", "export 1"]
+}
+
+test "past a power of two, the earlier periods keep their answers and the later get more noise" {
+  var run = Run.new(pilot)
+  close_until(edit run, 20)
+  published = run.estimate(3, 20)
+  run.extend(365)
+  ranges = [(0, 1), (31, 32), (32, 33), (364, 365), (0, 365)]
+  errors = ranges.map(((start, end)) => run.plan.standard_error(start, end))
+  expect errors.map(error => error.to_fixed(0)) == ["71", "71", "85", "127", "348"]
+  close_until(edit run, 365)
+  run = Run.restore(run.save())
+  expect run.estimate(3, 20) == published
+  expect ranges.map(((start, end)) => run.estimate(start, end).standard_error) == errors
+}
+
+test "it makes no difference when a run is extended, or in how many steps" {
+  var early = Run.new(pilot), late = Run.new(pilot), rng = random.new(100)
+  early.extend(100)
+  close_until(edit early, 100)
+  for period in 0..100 {
+    if period >= pilot.periods { late.extend(period + 1) }
+    late.close(period, () => rng.next())
+  }
+
+  expect late.save() == early.save()
+}
+
+test "any run can be extended as far as an Int goes" (plan: Plan) {
+  var run = Run.new(plan)
+  run.extend(Int.max_value())
+  expect run.add("ann", Int.max_value() - 1, 1, plan.categories.first()?.name) == 1
+  expect run.plan.standard_error(0, plan.periods) == plan.standard_error(0, plan.periods)
+  expect run.plan.standard_error(0, Int.max_value()).is_finite()
+  close_until(edit run, 9)
+  expect Run.restore(run.save()).estimate(0, 9) == run.estimate(0, 9)
 }

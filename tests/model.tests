@@ -151,7 +151,7 @@ test "every answer is the model's total plus noise that ignores the data, and ne
   expect_agreement(Plan { periods, cap, epsilon: 1 }, unnamed + to_the_end, seed)
 }
 
-test "the same holds with any categories and limits" (
+test "a run agrees with the model, with any categories and limits" (
   periods: Horizon,
   cap: SmallCap,
   limits: Map<Feature, SmallLimit?>,
@@ -164,7 +164,7 @@ test "the same holds with any categories and limits" (
   expect_agreement(Plan { periods, cap, epsilon: 1, categories }, steps + to_the_end, seed)
 }
 
-test "the same holds when every period is busy" (seed: Int) {
+test "a run agrees with the model when every period is busy" (seed: Int) {
   var rng = random.new(seed), steps = List<Step>()
   for period in 0..12 {
     for person in Person.all {
@@ -178,7 +178,7 @@ test "the same holds when every period is busy" (seed: Int) {
   expect_agreement(Plan { periods: 12, cap: 15, epsilon: 0.5 }, steps, seed)
 }
 
-test "and when a short run is extended again and again" (seed: Int) {
+test "a short run agrees with the model when it's extended again and again" (seed: Int) {
   var rng = random.new(seed), steps = List<Step>()
   for period in 0..12 {
     steps.push(:extend(period + rng.between(1, 2)))
@@ -193,7 +193,9 @@ test "and when a short run is extended again and again" (seed: Int) {
   expect_agreement(Plan { periods: rng.between(1, 4), cap: 15, epsilon: 0.5 }, steps, seed)
 }
 
-test "and when people keep running into the limits of several open periods" (seed: Int) {
+test "a run agrees with the model when people keep meeting several open periods' limits" (
+  seed: Int,
+) {
   categories: Categories = [
     Category { name: "view", limit: 2 },
     Category { name: "download" },

@@ -29,7 +29,7 @@ test "a close whose bits repeat one word is refused, and changes nothing" {
   expect run.close(1, () => rng.next()) succeeds
 }
 
-test "one word is refused even if the close completes only one block" {
+test "a close on one repeated word is refused even if it completes only one block" {
   var run = Run.new(year)
   expect run.close(0, () => 7) fails :not_random
 }
@@ -46,7 +46,7 @@ test "no word closes a period by itself, in any plan" (plan: Plan, early: EarlyP
   expect run.save() == saved
 }
 
-test "the other refusals come before the one for a repeated word" {
+test "a close's other refusals come before the one for a repeated word" {
   var run = Run.new(year)
   close_until(edit run, 1)
   expect run.close(0, () => 12345) fails :already_closed
@@ -54,7 +54,7 @@ test "the other refusals come before the one for a repeated word" {
   expect run.close(365, () => 12345) fails :beyond_horizon
 }
 
-test "one word that differs is enough, wherever it comes" {
+test "one word that differs is enough for a close, wherever it comes" {
   words: List<u64> = each([1, 1, 1, 1, 1, 1, 1, 1, 0], [0, 0, 0, 0, 0, 0, 0, 1, 0])
   var run = Run.new(Plan { periods: 1, cap: 1, epsilon: 1 }), left = words.reversed()
   _ = run.add("ann", 0)
