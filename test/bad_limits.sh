@@ -48,8 +48,14 @@ for limit in 'totals.Limit.of(number) else return' 'totals.Limit(number)' 'numbe
   try_settings "$limit"
 done
 
-for limit in 'totals.Limit.of(number)' 'text.to_int()' 'Size.of(number)' \
-  'if number > 0 { number } else { none }'; do
+# README.md says that this doesn't compile.
+if report=$(build 'totals.Limit.of(number)') ||
+  ! echo "$report" | grep -q 'error: type-mismatch:'; then
+  echo "A limit that may have failed its check wasn't refused as a type-mismatch."
+  status=1
+fi
+
+for limit in 'text.to_int()' 'Size.of(number)' 'if number > 0 { number } else { none }'; do
   if report=$(build "$limit"); then
     try_settings "$limit"
   else

@@ -1,5 +1,5 @@
 #!/bin/sh
-# The compiler has to refuse each way that an importer could get round the noise, or lose a limit.
+# The compiler has to refuse each way that an importer could get round the noise.
 set -eu
 
 mkdir -p tmp
@@ -42,8 +42,3 @@ refused not-comparable 'Console.print("{run == Run.new(run.plan)}")'
 # These would let the caller choose the noise, or shrink it partway through.
 refused not-public 'run.close_with([[0]])'
 refused private-field 'run.plan = Plan { ..run.plan, epsilon: 9 }'
-
-# A limit that fails its check isn't the same as no limit.
-check 'Console.print("{totals.Category { name: "view", limit: 1 }.name}")'
-refused type-mismatch \
-  'n = run.closed(); _ = totals.Category { name: "view", limit: totals.Limit.of(n) }'
