@@ -26,8 +26,11 @@ must not panic
 pub type Cap = ledger.Cap
 pub type Limit = tally.Limit
 
-// It's larger than any Int, so no number that a caller reads can be mistaken for it.
-pub const no_limit: i128 = tally.no_limit
+// It's larger than any Int, so no number that a caller reads can be mistaken for it. It's spelled
+// out again here, since an importer who saves a Plan has this line in their record of saved types.
+pub const no_limit: i128 = 1 << 63
+
+claim no_limit == tally.no_limit
 
 pub type Refusal =
   | negative_period

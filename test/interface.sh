@@ -15,7 +15,7 @@ totals.stet
 totals has: Cap Categories Category CategoryEstimate CategoryName Epsilon Estimate Limit Millionths Periods Plan Refusal Run no_limit
 pub type Cap = ledger.Cap
 pub type Limit = tally.Limit
-pub const no_limit: i128 = tally.no_limit
+pub const no_limit: i128 = 1 << 63
 pub type Refusal = | negative_period | beyond_horizon | already_closed | still_open | earlier_period_open | backward_range | negative_amount | not_random | damaged | unknown_category | shorter_horizon
 Refusal is Shown
 pub unique type Run { pub readonly plan: Plan, … }
