@@ -28,7 +28,6 @@
 ## Other rules that a user would notice
 - A contribution counts as far as it fits, in the order of the calls. So a heavy contributor counts
   in the periods and categories that they added to first, and not in the rest.
-- The stated error is the standard deviation of the noise.
 - A negative amount is refused, and an amount of 0 is accepted.
 - A contribution to a closed period is refused, and isn't moved to a later one.
 - An empty range has a total of 0 and no error. One that lies past the closed periods is refused,
