@@ -47,6 +47,9 @@ fn add_to_both(edit full: Run, edit without: Run, person: Text, contribution: Co
   proof totals_follow_periods(full, old full, column, period)
   proof totals_follow_periods(without, old without, column, period)
   proof shares_follow_columns(full, without, old full, old without, column, full.plan.columns())
+  prove differ_by_shares(full, without)
+  prove differ_within_limits(full, without, person)
+  prove every other: Text { other == person or have_same_room(full, without, other) }
 }
 
 fn close_both(edit full: Run, edit without: Run, person: Text, period: Int) fails Refusal {

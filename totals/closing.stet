@@ -75,9 +75,8 @@ pub fn Run.close(edit self, period: Int, random_bits: fn() -> u64) fails Refusal
     invariant every row in rows { is_noise(row, new_blocks) }
     invariant noise.is_widened(Sampler.new(), sampler)
 
-    rows.push(draw_row(edit sampler, scale, @new_blocks(), random_bits) catch _ {
-      fail :not_random
-    })
+    drawn = draw_row(edit sampler, scale, @new_blocks(), random_bits) catch _ { fail :not_random }
+    rows.push(drawn)
   }
 
   // One word would give each block the same noise, which subtracting two answers would cancel.
@@ -139,6 +138,10 @@ fn Run.close_with(edit self, take rows: List<Row>) {
           or @used_by(person, column, period) == (old self).used_by(person, column, period)
       }
     }
+  }
+
+  claim every column, noisy in old @trees {
+    @trees[column].rows[..(old self).closed()] == noisy.rows
   }
 
   claim every column, row in old rows { @has_noise(column, @closed(), row) }
