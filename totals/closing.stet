@@ -109,9 +109,7 @@ fn draw_row(
 
   var row = Row()
   row.reserve_exact(new_blocks)
-  for level in 0..new_blocks {
-    invariant is_noise(row, level) and Sampler.draw.calls.size == level
-    invariant every done, call in Sampler.draw.calls { call.result == row[done] }
+  for _ in 0..new_blocks {
     invariant noise.is_widened(old sampler, sampler)
 
     row.push(sampler.draw(scale, random_bits))

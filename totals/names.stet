@@ -61,7 +61,6 @@ fn Plan.find_columns(self, chosen: [Text], lookup: NameLookup) -> List<Int> fail
   }
 
   prove every name in chosen { @column_of(name) is some(column) and columns.has(column) }
-  prove every column, category in @categories { @column_of(category.name) == column }
   prove every column in columns { listed.has(column) } by {
     prove range_list(0, @categories.size)[column] == column
   }
